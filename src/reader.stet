@@ -1,0 +1,90 @@
+// The rule that a reader follows.
+import ./checkpoint { Checkpoint, Objection, extends, find_objection }
+import ./policy { Policy }
+import ./signatures { Endorsement, Signatures }
+
+// What the publisher shows to a reader. Its endorsements may be repeated, borrowed or made up.
+pub data Certificate { checkpoint: Checkpoint, endorsements: List<Endorsement> }
+
+// `endorsed_by` has an item for each witness.
+pub data Acceptance { checkpoint: Checkpoint, endorsed_by: List<Bool> }
+
+// Enough different witnesses really signed this very checkpoint.
+pub spec fn is_endorsed(acceptance: Acceptance, policy: Policy, signatures: Signatures) -> Bool {
+  acceptance.endorsed_by.size == policy.witnesses
+    and acceptance.endorsed_by.count(has_endorsed => has_endorsed) >= policy.threshold
+    and every witness, has_endorsed in acceptance.endorsed_by {
+      if has_endorsed { signatures.has_signed(witness, acceptance.checkpoint) }
+    }
+}
+
+pub type Reader { pub readonly accepted: List<Acceptance> }  // The oldest is first.
+  // A reader never gives up an entry that it has accepted.
+  claim every earlier in 0..@accepted.size {
+    every later in earlier..@accepted.size {
+      extends(@accepted[later].checkpoint, @accepted[earlier].checkpoint)
+    }
+  }
+
+pub type Verdict = accepted | already_held | too_few(endorsers: Size) | refused(Objection)
+
+pub fn Reader.new() -> Reader { Reader { accepted: [] } }
+
+pub fn Reader.latest(self) -> Checkpoint { @accepted.last()?.checkpoint else Checkpoint.empty() }
+
+// Says for each witness whether the certificate has a real endorsement from it.
+fn verified_endorsers(
+  certificate: Certificate,
+  policy: Policy,
+  signatures: Signatures,
+) -> List<Bool> {
+  claim result.size == policy.witnesses
+  claim every witness, has_endorsed in result {
+    has_endorsed == any endorsement in certificate.endorsements {
+      endorsement.witness == witness and signatures.verify(endorsement, certificate.checkpoint)
+    }
+  }
+
+  var endorsed_by = List.filled(policy.witnesses, false)
+  for endorsement in certificate.endorsements {
+    is_known = 0 <= endorsement.witness < policy.witnesses
+    if is_known and signatures.verify(endorsement, certificate.checkpoint) {
+      endorsed_by[endorsement.witness] = true
+    }
+  }
+
+  endorsed_by
+}
+
+pub fn Reader.consider(
+  edit self,
+  certificate: Certificate,
+  policy: Policy,
+  signatures: Signatures,
+) -> Verdict {
+  spec before = (old self).latest()
+  spec is_news =
+    extends(certificate.checkpoint, before) and certificate.checkpoint.length > before.length
+  spec endorsed_by = verified_endorsers(certificate, policy, signatures)
+  claim (result is :accepted)
+    == (is_news and endorsed_by.count(has_endorsed => has_endorsed) >= policy.threshold)
+  claim if result is :accepted {
+    @accepted == old @accepted + [Acceptance { checkpoint: certificate.checkpoint, endorsed_by }]
+      and is_endorsed(@accepted[@accepted.size - 1], policy, signatures)
+  } else {
+    @accepted == old @accepted
+  }
+
+  // The publisher signed both, so a conflict is proof against it even with no endorsements.
+  held = @latest()
+  offered = certificate.checkpoint
+  if find_objection(held, offered) is some(objection) { return :refused(objection) }
+  if offered.length == held.length { return :already_held }
+
+  verified = verified_endorsers(certificate, policy, signatures)
+  endorsers = verified.count(has_endorsed => has_endorsed)
+  if endorsers < policy.threshold { return :too_few(endorsers) }
+
+  @accepted.push(Acceptance { checkpoint: offered, endorsed_by: verified })
+  :accepted
+}
