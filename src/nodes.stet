@@ -1,0 +1,99 @@
+// All of the witnesses and readers. The publisher and the network reach them only through `offer`
+// and `show`, so what's claimed here holds whatever those two send, in any order.
+part proofs/agreement
+
+import ./checkpoint { Checkpoint, Objection, agree, extends }
+import ./policy { Policy }
+import ./reader { Acceptance, Certificate, Reader, Verdict, is_endorsed }
+import ./signatures { Endorsement, Signatures }
+import ./witness { Witness }
+
+// A dishonest witness signs whatever it's offered. One that keeps silent is the same as one whose
+// messages are lost.
+pub type Member = honest(Witness) | dishonest
+
+pub type Nodes {
+  pub readonly policy: Policy,
+  pub readonly witnesses: List<Member>,
+  pub readonly readers: List<Reader>,
+  pub readonly signatures: Signatures,
+}
+  claim @witnesses.size == @policy.witnesses
+
+  // All that an honest witness has ever signed is part of the one history that it holds now.
+  claim every record in @signatures.records {
+    0 <= record.witness < @witnesses.size
+      and stands_by(@witnesses[record.witness], record.checkpoint)
+  }
+
+  claim every reader in @readers {
+    every acceptance in reader.accepted { is_endorsed(acceptance, @policy, @signatures) }
+  }
+
+pub spec fn stands_by(member: Member, checkpoint: Checkpoint) -> Bool {
+  match member {
+    :honest(witness) => extends(witness.latest, checkpoint)
+    :dishonest => true
+  }
+}
+
+pub spec fn Nodes.dishonest_count(self) -> Int { @witnesses.count(member => member is :dishonest) }
+
+// The main guarantee: within the stated number of dishonest witnesses, any two checkpoints that
+// have ever been accepted, by any readers, are equal or one extends the other.
+pub proof fn readers_agree(nodes: Nodes, first: Reader, second: Reader) {
+  require nodes.dishonest_count() <= nodes.policy.tolerated
+  require nodes.readers.has(first), nodes.readers.has(second)
+  claim every a in first.accepted {
+    every b in second.accepted { agree(a.checkpoint, b.checkpoint) }
+  } by {
+    endorsed_checkpoints_agree(nodes, a, b)
+  }
+}
+
+// The last `corrupt` witnesses are dishonest. That may be more than the policy tolerates.
+pub fn Nodes.new(policy: Policy, corrupt: Size, readers: Size) -> Nodes {
+  require corrupt <= policy.witnesses
+  claim result.policy == policy and result.dishonest_count() == corrupt
+
+  honest = List.filled(policy.witnesses - corrupt, Member.honest(Witness()))
+  Nodes {
+    policy,
+    witnesses: honest + List.filled(corrupt, Member.dishonest),
+    readers: List.filled(readers, Reader()),
+    signatures: Signatures(),
+  }
+}
+
+pub type Answer = endorsed(Endorsement) | refused(Objection)
+
+// Gives a checkpoint to the witness with this index.
+pub fn Nodes.offer(edit self, index: Size, checkpoint: Checkpoint) -> Answer {
+  require index < @witnesses.size
+  claim (result is :endorsed(_)) == match (old @witnesses)[index] {
+    :honest(witness) => extends(checkpoint, witness.latest)
+    :dishonest => true
+  }
+
+  claim if result is :endorsed(endorsement) {
+    endorsement.witness == index and @signatures.verify(endorsement, checkpoint)
+  } else {
+    @signatures == old @signatures
+  }
+
+  claim @policy == old @policy and @dishonest_count() == (old self).dishonest_count()
+
+  if edit @witnesses[index] is :honest(witness) {
+    if witness.consider(checkpoint) is some(objection) { return :refused(objection) }
+  }
+
+  :endorsed(@signatures.sign(index, checkpoint))
+}
+
+// Gives a certificate to the reader with this index.
+pub fn Nodes.show(edit self, index: Size, certificate: Certificate) -> Verdict {
+  require index < @readers.size
+  claim @policy == old @policy and @witnesses == old @witnesses
+
+  @readers[index].consider(certificate, @policy, @signatures)
+}
