@@ -1,0 +1,30 @@
+// One version of the register, with the endorsements that the publisher has collected for it.
+import ./checkpoint { Checkpoint }
+import ./reader { Certificate }
+import ./signatures { Endorsement }
+
+pub type History {
+  register: Frozen<List<Text>>,
+  collected: Map<Size, Map<Int, Endorsement>> = Map(),  // By length, and then by witness.
+  pub readonly best: Certificate? = none,               // The longest with enough endorsements.
+}
+
+pub fn History.new(take entries: List<Text>) -> History { History { register: Frozen.of(entries) } }
+
+pub fn History.checkpoint(self, length: Size) -> Checkpoint { Checkpoint.sign(@register, length) }
+
+pub fn History.has_heard_from(self, witness: Int, length: Size) -> Bool {
+  @collected.get(length) is some(by_witness) and by_witness.has(witness)
+}
+
+// Returns true if this gives it a new best certificate.
+pub fn History.collect(edit self, length: Size, endorsement: Endorsement, threshold: Size) -> Bool {
+  edit by_witness = @collected.get_or_insert(length, Map())
+  by_witness[endorsement.witness] = endorsement
+  if by_witness.size < threshold { return false }
+  if @best is some(best) and best.checkpoint.length >= length { return false }
+
+  endorsements = by_witness.values()
+  @best = Certificate { checkpoint: @checkpoint(length), endorsements }
+  true
+}

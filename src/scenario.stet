@@ -1,0 +1,16 @@
+// What to simulate.
+import ./network { Percent }
+import ./policy { Policy }
+
+pub type Count = Size where it >= 1, "must be at least 1"
+
+pub data Scenario {
+  policy: Policy,
+  corrupt: Size,  // This many witnesses really are dishonest. They're the last ones.
+  lagging: Size,  // This many witnesses hear late. They're the first ones.
+  lag: Size,      // They hear as many as this many rounds late.
+  loss: Percent,
+  readers: Count,
+  entries: Count,
+  seed: Int,
+} where corrupt <= policy.witnesses and lagging <= policy.witnesses
