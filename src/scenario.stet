@@ -2,7 +2,7 @@
 import ./network { Percent }
 import ./policy { Policy }
 
-pub type Count = Size where it >= 1, "must be at least 1"
+pub type Count = Int where 1 <= it <= 1 << 56  // A Size, but not 0.
 
 pub data Scenario {
   policy: Policy,
