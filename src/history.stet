@@ -13,6 +13,14 @@ pub fn History.new(take entries: List<Text>) -> History { History { register: Fr
 
 pub fn History.checkpoint(self, length: Size) -> Checkpoint { Checkpoint.sign(@register, length) }
 
+pub fn History.has(self, checkpoint: Checkpoint) -> Bool {
+  checkpoint.length <= @register.size and @checkpoint(checkpoint.length).is_same_as(checkpoint)
+}
+
+pub fn History.endorsements(self, length: Size) -> List<Endorsement> {
+  if @collected.get(length) is some(by_witness) { by_witness.values() } else { [] }
+}
+
 pub fn History.has_heard_from(self, witness: Int, length: Size) -> Bool {
   @collected.get(length) is some(by_witness) and by_witness.has(witness)
 }
@@ -24,7 +32,6 @@ pub fn History.collect(edit self, length: Size, endorsement: Endorsement, thresh
   if by_witness.size < threshold { return false }
   if @best is some(best) and best.checkpoint.length >= length { return false }
 
-  endorsements = by_witness.values()
-  @best = Certificate { checkpoint: @checkpoint(length), endorsements }
+  @best = Certificate { checkpoint: @checkpoint(length), endorsements: @endorsements(length) }
   true
 }

@@ -5,24 +5,26 @@ import system
 import ./network { Percent }
 import ./policy { Policy, Refusal }
 import ./report
-import ./scenario { Count, Scenario }
+import ./scenario { Conduct, Count, Scenario }
 import ./simulation
 
 // Simulates witnesses who endorse a growing register, and prints what its readers accept.
 data Options {
   witnesses: Count = 7,  // how many witnesses there are
-  dishonest: Size = 2,   // the stated number of dishonest witnesses
-  threshold: Size?,      // endorsements that a reader requires (default: the lowest that's safe)
-  corrupt: Size?,        // how many really are dishonest (default: the stated number)
-  lagging: Size?,        // how many witnesses hear late (default: a third)
-  lag: Size = 3,         // the most rounds that they're late by
-  loss: Percent = 10,    // the percentage of messages that are lost
-  readers: Count = 2,    // how many readers there are
-  entries: Count = 6,    // how many submissions are published, one in each round
-  seed: Int = 1,         // the same seed repeats a run
+  dishonest: Size = 2,  // the stated number of dishonest witnesses
+  threshold: Size?,  // endorsements that a reader requires (default: the lowest that's safe)
+  corrupt: Size?,  // how many really are dishonest (default: the stated number)
+  lagging: Size?,  // how many witnesses hear late (default: a third)
+  lag: Size = 3,  // the most rounds that they're late by
+  loss: Percent = 10,  // the percentage of messages that are lost
+  readers: Count = 2,  // how many readers there are
+  entries: Count = 6,  // how many submissions are published, one in each round
+  publisher: Conduct = :rewrite,  // what the publisher does
+  target: Count?,  // the entry that it tampers with (default: the middle one)
+  seed: Int = 1,  // the same seed repeats a run
 }
 
-Options is cli.Cli
+Options is cli.Cli { publisher as "--publisher" }
 
 type Invalid { reason: Text }
 
@@ -43,9 +45,13 @@ fn to_scenario(options: Options) -> Scenario {
 
   corrupt = options.corrupt else options.dishonest
   lagging = options.lagging else (witnesses / 3)
+  target = options.target else entries.ceil_div(2)
   if corrupt > witnesses { fail Invalid { reason: "--corrupt is above --witnesses" } }
   if lagging > witnesses { fail Invalid { reason: "--lagging is above --witnesses" } }
-  Scenario { policy, corrupt, lagging, lag, loss, readers, entries, seed }
+  if target > entries { fail Invalid { reason: "--target is above --entries" } }
+
+  conduct = options.publisher
+  Scenario { policy, corrupt, lagging, lag, loss, readers, entries, conduct, target, seed }
 }
 
 fn main() -> u8 {

@@ -3,6 +3,8 @@ import server/scenarios { CommandResult, run_command }
 
 fn with_tool(scene: fn()) { scenarios.run(main, autostart: false, scene) }
 
+const small = "--witnesses 3 --dishonest 1 --lagging 0 --loss 0 --readers 1 --entries 2"
+
 fn refused(reason: Str) -> CommandResult {
   CommandResult { exit_code: 2, stderr: "witnesses: {reason}\n" }
 }
@@ -10,6 +12,7 @@ fn refused(reason: Str) -> CommandResult {
 test "it prints each reader's checkpoints" with scenarios {
   expected = """
     Readers require endorsements from 3 of 3 witnesses, which is safe if no more than 1 of them lie.
+    Publisher: honest
     Dishonest witnesses: 3
     Lagging witnesses: none
     Messages: 25 sent, 0 lost
@@ -20,10 +23,24 @@ test "it prints each reader's checkpoints" with scenarios {
       length 2, endorsed by 1, 2, 3
         2. S2: Keep Birch Vale in the South district
 
+    Nobody holds proof of conflicting histories.
+
     """
   with_tool(() => {
-    expect run_command("--witnesses 3 --dishonest 1 --lagging 0 --loss 0 --readers 1 --entries 2")
-      == CommandResult { stdout: expected }
+    expect run_command("{small} --publisher honest") == CommandResult { stdout: expected }
+  })
+}
+
+test "a proof names the first entry that differs" with scenarios {
+  expected = """
+    Proof of conflicting histories, held by witness 2
+      The publisher signed two checkpoints that first differ at entry 1:
+        length 2 has "S1: Keep Ashford in the North district"
+        length 1 has "S2: Keep Birch Vale in the South district"
+
+    """
+  with_tool(() => {
+    expect run_command("{small} --publisher remove --target 1").stdout.contains(expected)
   })
 }
 
@@ -43,6 +60,7 @@ test "options that make no sense are refused" with scenarios {
       == refused("--threshold is above --witnesses, so nothing could be accepted")
     expect run_command("--corrupt 8") == refused("--corrupt is above --witnesses")
     expect run_command("--lagging 8") == refused("--lagging is above --witnesses")
+    expect run_command("--target 7") == refused("--target is above --entries")
     for arguments in ["--witnesses 0", "--readers 0", "--entries 0", "--loss 101", "--lag -1"] {
       result = run_command(arguments)
       expect result.exit_code == 2 and result.stdout == ""

@@ -1,30 +1,48 @@
 // The publisher adds one entry in each round, asks the witnesses to endorse the new checkpoint, and
-// passes their endorsements on to the readers. No guarantee to a reader depends on this module.
+// passes their endorsements on to the readers. A dishonest one keeps an altered register as well.
+// No guarantee to a reader depends on this module.
 import ./checkpoint { Checkpoint }
 import ./history { History }
 import ./message { Message }
+import ./reader { Certificate }
 import ./scenario { Scenario }
 import ./signatures { Endorsement }
-import ./submissions { submission }
+import ./submissions { falsified, submission }
 
-pub type Publisher { scenario: Scenario, original: History }
+// An entry is on show for this many rounds before it's rewritten or removed.
+const rounds_before_tampering = 2
 
-pub fn Publisher.new(scenario: Scenario) -> Publisher {
-  entries = List.filled_by(scenario.entries, index => submission(index))
-  Publisher { scenario, original: History(entries) }
+type Version = original | altered
+
+pub type Publisher {
+  scenario: Scenario,
+  original: History,
+  altered: History,
+  round: Size = 0,
+  last_heard: Map<Int, Endorsement> = Map(),  // By witness.
 }
 
-// Rounds count from 1. Each one also repeats whatever may have been lost.
-pub fn Publisher.start_round(self, round: Size) -> List<Message> {
-  checkpoint = @original.checkpoint(min(round, @scenario.entries))
-  var messages = List<Message>()
-  for witness in 0..@scenario.policy.witnesses {
-    if not @original.has_heard_from(witness, checkpoint.length) {
-      messages.push(:request(witness, checkpoint))
-    }
+pub fn Publisher.new(scenario: Scenario) -> Publisher {
+  original = List.filled_by(scenario.entries, index => submission(index))
+  var altered = copy original
+  index = scenario.target - 1
+  match scenario.conduct {
+    :honest => {}
+    :rewrite => altered[index] = falsified(index)
+    :remove => { _ = altered.remove(index) }
   }
 
-  messages + @announcements()
+  Publisher { scenario, original: History(original), altered: History(altered) }
+}
+
+// Each round also repeats whatever may have been lost.
+pub fn Publisher.start_round(edit self) -> List<Message> {
+  @round += 1
+  @requests(:original)
+    + @requests(:altered)
+    + @announcements(:original)
+    + @announcements(:altered)
+    + @bluffs()
 }
 
 pub fn Publisher.receive(
@@ -32,11 +50,75 @@ pub fn Publisher.receive(
   endorsement: Endorsement,
   checkpoint: Checkpoint,
 ) -> List<Message> {
-  is_news = @original.collect(checkpoint.length, endorsement, @scenario.policy.threshold)
-  if is_news { @announcements() } else { [] }
+  @last_heard[endorsement.witness] = endorsement
+  version: Version = if @original.has(checkpoint) { :original } else { :altered }
+  threshold = @scenario.policy.threshold
+  edit history = if version is :original { @original } else { @altered }
+  if history.collect(checkpoint.length, endorsement, threshold) {
+    @announcements(version)
+  } else {
+    []
+  }
 }
 
-fn Publisher.announcements(self) -> List<Message> {
-  best = @original.best else return []
-  List.filled_by(@scenario.readers, reader => Message.announcement(reader, best))
+fn Publisher.history(self, version: Version) -> read History {
+  match version {
+    :original => @original
+    :altered => @altered
+  }
+}
+
+fn Publisher.current(self, version: Version) -> Checkpoint {
+  removed = if version is :altered and @scenario.conduct is :remove { 1 } else { 0 }
+  @history(version).checkpoint(min(@round, @scenario.entries) - removed)
+}
+
+fn Publisher.version_on_show(self) -> Version {
+  match @scenario.conduct {
+    :honest => :original
+    :rewrite | :remove => {
+      if @round < @scenario.target + rounds_before_tampering { :original } else { :altered }
+    }
+  }
+}
+
+fn Publisher.requests(self, version: Version) -> List<Message> {
+  checkpoint = @current(version)
+  var messages = List<Message>()
+  for witness in 0..@scenario.policy.witnesses {
+    has_answered = @history(version).has_heard_from(witness, checkpoint.length)
+    if @version_on_show() == version and not has_answered {
+      messages.push(:request(witness, checkpoint))
+    }
+  }
+
+  messages
+}
+
+fn Publisher.announcements(self, version: Version) -> List<Message> {
+  best = @history(version).best else return []
+  @announce(version, best)
+}
+
+// Until the altered checkpoint has enough endorsements, this pads out its certificate with the same
+// ones again, those that were given for other checkpoints, and ones that it makes up.
+fn Publisher.bluffs(self) -> List<Message> {
+  checkpoint = @current(:altered)
+  real = @altered.endorsements(checkpoint.length)
+  if real.size >= @scenario.policy.threshold { return [] }
+
+  serial = real.first()?.serial else 0
+  made_up = List.filled_by(@scenario.policy.witnesses, witness => Endorsement { witness, serial })
+  endorsements = real + real + @last_heard.values() + made_up
+  @announce(:altered, Certificate { checkpoint, endorsements })
+}
+
+// Addresses a certificate to each reader who's being shown this version.
+fn Publisher.announce(self, version: Version, certificate: Certificate) -> List<Message> {
+  var messages = List<Message>()
+  for reader in 0..@scenario.readers {
+    if @version_on_show() == version { messages.push(:announcement(reader, certificate)) }
+  }
+
+  messages
 }

@@ -1,21 +1,56 @@
 // Puts a run into words. Witnesses, readers and entries are numbered from 1 here.
+import ./checkpoint { Conflict }
 import ./reader { Reader }
 import ./scenario { Scenario }
-import ./simulation { Outcome }
+import ./simulation { Node, Outcome }
 
 pub fn describe_scenario(scenario: Scenario) -> Text {
   policy = scenario.policy
   var text = "Readers require endorsements from {policy.threshold} of {policy.witnesses} witnesses,"
   text.add(" which is safe if no more than {policy.tolerated} of them lie.\n")
+  text.add("Publisher: {describe_conduct(scenario)}\n")
   text.add("Dishonest witnesses: {span(policy.witnesses - scenario.corrupt, policy.witnesses)}\n")
   text.add("Lagging witnesses: {span(0, scenario.lagging)}\n")
   text
 }
 
+fn describe_conduct(scenario: Scenario) -> Text {
+  match scenario.conduct {
+    :honest => "honest"
+    :rewrite => "publishes entry {scenario.target}, and then rewrites it"
+    :remove => "publishes entry {scenario.target}, and then removes it"
+  }
+}
+
 pub fn describe_outcome(outcome: Outcome) -> Text {
   var text = "Messages: {outcome.sent} sent, {outcome.lost} lost\n"
   for index, reader in outcome.nodes.readers { text.add("\n{describe_reader(index, reader)}") }
+
+  if outcome.proofs.is_empty() { text.add("\nNobody holds proof of conflicting histories.\n") }
+  for node, conflict in outcome.proofs {
+    text.add(
+      "\nProof of conflicting histories, held by {name(node)}\n{describe_conflict(conflict)}"
+    )
+  }
+
   text
+}
+
+fn describe_conflict(conflict: Conflict) -> Text {
+  var text =
+    "  The publisher signed two checkpoints that first differ at entry {conflict.index + 1}:\n"
+  for checkpoint in [conflict.first, conflict.second] {
+    text.add("    length {checkpoint.length} has \"{checkpoint.entries()[conflict.index]}\"\n")
+  }
+
+  text
+}
+
+fn name(node: Node) -> Text {
+  match node {
+    :witness(index) => "witness {index + 1}"
+    :reader(index) => "reader {index + 1}"
+  }
 }
 
 // Lists each checkpoint with the entries that it adds to the one before.

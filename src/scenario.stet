@@ -4,6 +4,12 @@ import ./policy { Policy }
 
 pub type Count = Int where 1 <= it <= 1 << 56  // A Size, but not 0.
 
+// What the publisher does with the target entry.
+pub type Conduct =
+  | honest
+  | rewrite  // Publishes it, and later changes it.
+  | remove   // Publishes it, and later drops it.
+
 pub data Scenario {
   policy: Policy,
   corrupt: Size,  // This many witnesses really are dishonest. They're the last ones.
@@ -12,5 +18,7 @@ pub data Scenario {
   loss: Percent,
   readers: Count,
   entries: Count,
+  conduct: Conduct,
+  target: Count,  // Entries count from 1.
   seed: Int,
-} where corrupt <= policy.witnesses and lagging <= policy.witnesses
+} where corrupt <= policy.witnesses and lagging <= policy.witnesses and target <= entries

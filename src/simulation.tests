@@ -1,4 +1,5 @@
 import ./policy { Policy }
+import ./scenario { Conduct }
 
 // Five of seven witnesses are required, and nothing goes wrong.
 fn calm() -> Scenario {
@@ -10,6 +11,8 @@ fn calm() -> Scenario {
     loss: 0,
     readers: 2,
     entries: 6,
+    conduct: :honest,
+    target: 3,
     seed: 1,
   }
 }
@@ -48,4 +51,24 @@ test "resending makes up for lost messages" {
 test "nothing is accepted if every message is lost" {
   outcome = run(Scenario { ..calm(), loss: 100 })
   expect outcome.lost == outcome.sent and outcome.lengths_accepted(each(0, 1)).is_empty()
+}
+
+test "late and lost messages never make an honest publisher look dishonest" (seed: Int) {
+  expect run(Scenario { ..calm(), lagging: 4, lag: 5, loss: 20, seed }).proofs.is_empty()
+}
+
+test "every honest node catches a changed entry, and readers keep the original" (seed: Int) {
+  outcome = run(Scenario { ..calm(), conduct: each(Conduct.rewrite, Conduct.remove), seed })
+  expect outcome.proofs.size == 5 + 2
+  for _, conflict in outcome.proofs { expect conflict.index == 2 }
+  for reader in 0..2 { expect outcome.lengths_accepted(reader).has(3) }
+  for reader in 0..2 {
+    expect outcome.lengths_accepted(reader).all(length => length <= 4)
+  }
+}
+
+test "dropping the last entry leaves no proof, but no reader goes back" (seed: Int) {
+  outcome = run(Scenario { ..calm(), conduct: :remove, target: 6, seed })
+  expect outcome.proofs.is_empty()
+  for reader in 0..2 { expect outcome.lengths_accepted(reader).last() == 6 }
 }

@@ -4,8 +4,13 @@ const places: List<Text> = ["Ashford", "Birch Vale", "Cold Harbour", "Dunmore", 
 const districts: List<Text> = ["North", "South", "Central"]
 
 // Each has its own reference, so no two are the same.
-pub fn submission(index: Size) -> Text {
+pub fn submission(index: Size) -> Text { worded(index, "Keep", "in") }
+
+// The same submission, made to ask for the opposite.
+pub fn falsified(index: Size) -> Text { worded(index, "Move", "out of") }
+
+fn worded(index: Size, verb: Str, preposition: Str) -> Text {
   place = places[index % places.size]
   district = districts[index % districts.size]
-  "S{index + 1}: Keep {place} in the {district} district"
+  "S{index + 1}: {verb} {place} {preposition} the {district} district"
 }
