@@ -1,29 +1,18 @@
-import ./helpers { spelled }
-
-// Offers a checkpoint to these witnesses, and shows a reader the endorsements that they give.
-fn Nodes.publish(edit self, letters: Str, witnesses: [Size], reader: Size) -> Verdict {
-  checkpoint = spelled(letters)
-  var endorsements = List<Endorsement>()
-  for witness in witnesses {
-    if @offer(witness, checkpoint) is :endorsed(endorsement) { endorsements.push(endorsement) }
-  }
-
-  @show(reader, Certificate { checkpoint, endorsements })
-}
+import ./helpers { publish }
 
 test "one dishonest witness of four can't split two readers" {
   var nodes = Nodes(Policy(4, 1, 3), corrupt: 1, readers: 2)
-  expect nodes.publish("ab", [0, 1, 3], reader: 0) is :accepted
-  expect nodes.publish("ax", [0, 1, 2, 3], reader: 1) is :too_few(2)
+  expect publish(edit nodes, "ab", [0, 1, 3], reader: 0) is :accepted
+  expect publish(edit nodes, "ax", [0, 1, 2, 3], reader: 1) is :too_few(2)
 
   // The witness that was misled doesn't hold up the true history.
-  expect nodes.publish("abc", [0, 1, 2, 3], reader: 1) is :accepted
+  expect publish(edit nodes, "abc", [0, 1, 2, 3], reader: 1) is :accepted
 }
 
 test "one more dishonest witness than was stated can split them" {
   var nodes = Nodes(Policy(4, 1, 3), corrupt: 2, readers: 2)
-  expect nodes.publish("ab", [0, 2, 3], reader: 0) is :accepted
-  expect nodes.publish("ax", [1, 2, 3], reader: 1) is :accepted
+  expect publish(edit nodes, "ab", [0, 2, 3], reader: 0) is :accepted
+  expect publish(edit nodes, "ax", [1, 2, 3], reader: 1) is :accepted
 }
 
 table History   | letters: Str {
@@ -47,7 +36,7 @@ test "readers agree whatever is sent to whom" (moves: List<Move>) {
 
     reader = if move.to_second_reader { 1 } else { 0 }
     letters = move.history.letters
-    if nodes.publish(letters, witnesses, reader) is :accepted {
+    if publish(edit nodes, letters, witnesses, reader) is :accepted {
       expect accepted.all(other => other.starts_with(letters) or letters.starts_with(other))
       accepted.push(letters)
     }

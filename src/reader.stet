@@ -1,5 +1,5 @@
 // The rule that a reader follows.
-import ./checkpoint { Checkpoint, Objection, extends, find_objection }
+import ./checkpoint { Checkpoint, Objection, agree, extends, find_objection }
 import ./policy { Policy }
 import ./signatures { Endorsement, Signatures }
 
@@ -25,6 +25,13 @@ pub type Reader { pub readonly accepted: List<Acceptance> }  // The oldest is fi
       extends(@accepted[later].checkpoint, @accepted[earlier].checkpoint)
     }
   }
+
+// Any two checkpoints that they've ever accepted are equal, or one extends the other.
+pub spec fn Reader.agrees_with(self, other: Reader) -> Bool {
+  every a in @accepted {
+    every b in other.accepted { agree(a.checkpoint, b.checkpoint) }
+  }
+}
 
 pub type Verdict = accepted | already_held | too_few(endorsers: Size) | refused(Objection)
 

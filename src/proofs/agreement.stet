@@ -39,3 +39,41 @@ proof fn endorsed_checkpoints_agree(nodes: Nodes, a: Acceptance, b: Acceptance) 
     groups_overlap(nodes.witnesses, a.endorsed_by, b.endorsed_by)
   }
 }
+
+proof fn count_of_both(a: [Bool], b: [Bool], both: [Bool]) {
+  require a.size == both.size, b.size == both.size
+  require every index, is_in_both in both { is_in_both == (a[index] and b[index]) }
+  claim both.count(is_in => is_in) >= a.count(is_in => is_in) + b.count(is_in => is_in) - both.size
+
+  if both.size > 0 {
+    last = both.size - 1
+    count_of_both(a[..last], b[..last], both[..last])
+  }
+}
+
+// If two endorsed checkpoints conflict, too many witnesses signed both, and none of them is honest.
+pub proof fn double_signers_are_dishonest(
+  nodes: Nodes,
+  a: Acceptance,
+  b: Acceptance,
+  both: [Bool],
+) {
+  require is_endorsed(a, nodes.policy, nodes.signatures)
+  require is_endorsed(b, nodes.policy, nodes.signatures)
+  require not agree(a.checkpoint, b.checkpoint)
+  require both.size == nodes.witnesses.size
+  require every index, is_in_both in both {
+    is_in_both == (a.endorsed_by[index] and b.endorsed_by[index])
+  }
+
+  claim every index, member in nodes.witnesses {
+    if both[index] { member is :dishonest }
+  }
+
+  claim both.count(is_in => is_in) > nodes.policy.tolerated
+  claim nodes.dishonest_count() > nodes.policy.tolerated
+
+  only_the_dishonest_endorse_both(nodes, a, b)
+  groups_overlap(nodes.witnesses, a.endorsed_by, b.endorsed_by)
+  count_of_both(a.endorsed_by, b.endorsed_by, both)
+}

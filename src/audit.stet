@@ -1,0 +1,63 @@
+// Nodes compare what they hold, which shows up a publisher that told each a consistent story.
+import ./checkpoint { Checkpoint, Conflict, agree, extends, find_conflict }
+import ./nodes { Nodes, double_signers_are_dishonest }
+
+// `first` and `second` are the indexes of those that hold the conflict's two checkpoints.
+pub data Disagreement { first: Size, second: Size, conflict: Conflict }
+
+pub fn find_disagreement(held: [Checkpoint]) -> Disagreement? {
+  claim match result {
+    some(found) => found.first < found.second < held.size
+      and found.conflict.first == held[found.first]
+      and found.conflict.second == held[found.second]
+    none => every a in held {
+      every b in held { agree(a, b) }
+    }
+  }
+
+  // Whatever agrees with the longest so far also agrees with all of the others.
+  var longest = 0
+  for index, checkpoint in held {
+    invariant longest == 0 or 0 <= longest < index
+    invariant every earlier in 0..index { extends(held[longest], held[earlier]) }
+
+    if find_conflict(held[longest], checkpoint) is some(conflict) {
+      return Disagreement { first: longest, second: index, conflict }
+    }
+
+    if checkpoint.length > held[longest].length { longest = index }
+  }
+
+  none
+}
+
+// Two readers accepted conflicting histories. `signed_both` has an item for each witness.
+pub data Split { readers: Disagreement, signed_both: List<Bool> }
+
+pub fn find_split(nodes: Nodes) -> Split? {
+  // No split is missed.
+  claim if result is none {
+    every first in nodes.readers {
+      every second in nodes.readers { first.agrees_with(second) }
+    }
+  }
+
+  // There's none within the stated number of dishonest witnesses.
+  claim if nodes.dishonest_count() <= nodes.policy.tolerated { result is none }
+
+  // No honest witness is blamed, and more are named than the policy tolerates.
+  claim if result is some(split) {
+    split.signed_both.size == nodes.witnesses.size
+      and split.signed_both.count(is_blamed => is_blamed) > nodes.policy.tolerated
+      and every index, member in nodes.witnesses {
+        if split.signed_both[index] { member is :dishonest }
+      }
+  }
+
+  found = try find_disagreement(nodes.readers.map(reader => reader.latest()))
+  a = nodes.readers[found.first].accepted.last() else panic("an empty checkpoint can't conflict")
+  b = nodes.readers[found.second].accepted.last() else panic("an empty checkpoint can't conflict")
+  signed_both = List.filled_by(nodes.witnesses.size, at => a.endorsed_by[at] and b.endorsed_by[at])
+  proof double_signers_are_dishonest(nodes, a, b, signed_both)
+  Split { readers: found, signed_both }
+}
