@@ -19,7 +19,7 @@ data Options {
   loss: Percent = 10,  // the percentage of messages that are lost
   readers: Count = 2,  // how many readers there are
   entries: Count = 6,  // how many submissions are published, one in each round
-  publisher: Conduct = :rewrite,  // what the publisher does
+  publisher: Conduct = :split,  // what the publisher does
   target: Count?,  // the entry that it tampers with (default: the middle one)
   seed: Int = 1,  // the same seed repeats a run
 }
@@ -68,5 +68,5 @@ fn main() -> u8 {
     return io.report(3, "witnesses: the output is incomplete: {e}")
   }
 
-  0
+  if outcome.split is none { 0 } else { 1 }
 }

@@ -25,6 +25,8 @@ test "it prints each reader's checkpoints" with scenarios {
 
     Nobody holds proof of conflicting histories.
 
+    All accepted checkpoints are on one history.
+
     """
   with_tool(() => {
     expect run_command("{small} --publisher honest") == CommandResult { stdout: expected }
@@ -41,6 +43,39 @@ test "a proof names the first entry that differs" with scenarios {
     """
   with_tool(() => {
     expect run_command("{small} --publisher remove --target 1").stdout.contains(expected)
+  })
+}
+
+test "a split is exposed, and fails within the stated number" with scenarios {
+  expected = """
+    Reader 2 accepted 0 checkpoints
+
+    Proof of conflicting histories, from comparing reader 1 with witness 1
+      The publisher signed two checkpoints that first differ at entry 1:
+        length 2 has "S1: Keep Ashford in the North district"
+        length 2 has "S1: Move Ashford out of the North district"
+
+    All accepted checkpoints are on one history.
+
+    """
+  with_tool(() => {
+    result = run_command("--loss 0 --entries 2")
+    expect result.exit_code == 0 and result.stdout.ends_with(expected)
+  })
+}
+
+test "beyond the stated number, it names the entry and the witnesses" with scenarios {
+  expected = """
+    READERS 1 AND 2 ACCEPTED CONFLICTING HISTORIES
+      The publisher signed two checkpoints that first differ at entry 3:
+        length 6 has "S3: Keep Cold Harbour in the Central district"
+        length 6 has "S3: Move Cold Harbour out of the Central district"
+      More witnesses are dishonest than was stated. These endorsed both: 5, 6, 7
+
+    """
+  with_tool(() => {
+    result = run_command("--corrupt 3")
+    expect result.exit_code == 1 and result.stdout.ends_with(expected)
   })
 }
 

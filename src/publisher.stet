@@ -28,7 +28,7 @@ pub fn Publisher.new(scenario: Scenario) -> Publisher {
   index = scenario.target - 1
   match scenario.conduct {
     :honest => {}
-    :rewrite => altered[index] = falsified(index)
+    :rewrite | :split => altered[index] = falsified(index)
     :remove => { _ = altered.remove(index) }
   }
 
@@ -73,13 +73,30 @@ fn Publisher.current(self, version: Version) -> Checkpoint {
   @history(version).checkpoint(min(@round, @scenario.entries) - removed)
 }
 
-fn Publisher.version_on_show(self) -> Version {
+fn Publisher.has_tampered(self) -> Bool {
   match @scenario.conduct {
-    :honest => :original
-    :rewrite | :remove => {
-      if @round < @scenario.target + rounds_before_tampering { :original } else { :altered }
-    }
+    :honest => false
+    :rewrite | :remove => @round >= @scenario.target + rounds_before_tampering
+    :split => @round >= @scenario.target
   }
+}
+
+// In a split, every second reader is deceived.
+fn Publisher.version_for_reader(self, reader: Size) -> Version {
+  is_spared = @scenario.conduct is :split and reader % 2 == 0
+  if @has_tampered() and not is_spared { :altered } else { :original }
+}
+
+// A split is the strongest attack. Dishonest witnesses get both versions, the original goes to just
+// enough honest ones to meet the threshold, and all of the rest are deceived.
+fn Publisher.is_sent_to_witness(self, version: Version, witness: Size) -> Bool {
+  if not @has_tampered() { return version is :original }
+  if @scenario.conduct is not :split { return version is :altered }
+
+  policy = @scenario.policy
+  if witness >= policy.witnesses - @scenario.corrupt { return true }
+  is_deceived = witness < policy.witnesses - policy.threshold
+  is_deceived == (version is :altered)
 }
 
 fn Publisher.requests(self, version: Version) -> List<Message> {
@@ -87,7 +104,7 @@ fn Publisher.requests(self, version: Version) -> List<Message> {
   var messages = List<Message>()
   for witness in 0..@scenario.policy.witnesses {
     has_answered = @history(version).has_heard_from(witness, checkpoint.length)
-    if @version_on_show() == version and not has_answered {
+    if @is_sent_to_witness(version, witness) and not has_answered {
       messages.push(:request(witness, checkpoint))
     }
   }
@@ -103,6 +120,7 @@ fn Publisher.announcements(self, version: Version) -> List<Message> {
 // Until the altered checkpoint has enough endorsements, this pads out its certificate with the same
 // ones again, those that were given for other checkpoints, and ones that it makes up.
 fn Publisher.bluffs(self) -> List<Message> {
+  if not @has_tampered() { return [] }
   checkpoint = @current(:altered)
   real = @altered.endorsements(checkpoint.length)
   if real.size >= @scenario.policy.threshold { return [] }
@@ -113,11 +131,15 @@ fn Publisher.bluffs(self) -> List<Message> {
   @announce(:altered, Certificate { checkpoint, endorsements })
 }
 
-// Addresses a certificate to each reader who's being shown this version.
+// Addresses a certificate to each reader who's being shown this version. Before the target, the two
+// versions are the same, so such a certificate goes to all.
 fn Publisher.announce(self, version: Version, certificate: Certificate) -> List<Message> {
+  is_shared = certificate.checkpoint.length < @scenario.target
   var messages = List<Message>()
   for reader in 0..@scenario.readers {
-    if @version_on_show() == version { messages.push(:announcement(reader, certificate)) }
+    if is_shared or @version_for_reader(reader) == version {
+      messages.push(:announcement(reader, certificate))
+    }
   }
 
   messages

@@ -1,8 +1,9 @@
 // Puts a run into words. Witnesses, readers and entries are numbered from 1 here.
+import ./audit { Split }
 import ./checkpoint { Conflict }
 import ./reader { Reader }
 import ./scenario { Scenario }
-import ./simulation { Node, Outcome }
+import ./simulation { Comparison, Node, Outcome }
 
 pub fn describe_scenario(scenario: Scenario) -> Text {
   policy = scenario.policy
@@ -19,6 +20,7 @@ fn describe_conduct(scenario: Scenario) -> Text {
     :honest => "honest"
     :rewrite => "publishes entry {scenario.target}, and then rewrites it"
     :remove => "publishes entry {scenario.target}, and then removes it"
+    :split => "shows different nodes two versions of entry {scenario.target}"
   }
 }
 
@@ -26,14 +28,30 @@ pub fn describe_outcome(outcome: Outcome) -> Text {
   var text = "Messages: {outcome.sent} sent, {outcome.lost} lost\n"
   for index, reader in outcome.nodes.readers { text.add("\n{describe_reader(index, reader)}") }
 
-  if outcome.proofs.is_empty() { text.add("\nNobody holds proof of conflicting histories.\n") }
+  text + describe_proofs(outcome) + "\n" + describe_result(outcome.split)
+}
+
+fn describe_proofs(outcome: Outcome) -> Text {
+  var text = ""
   for node, conflict in outcome.proofs {
-    text.add(
-      "\nProof of conflicting histories, held by {name(node)}\n{describe_conflict(conflict)}"
-    )
+    text.add("\nProof of conflicting histories, held by {name(node)}\n")
+    text.add(describe_conflict(conflict))
   }
 
-  text
+  if outcome.comparison is some(Comparison { first, second, conflict }) {
+    text.add("\nProof of conflicting histories, from comparing {name(first)} with {name(second)}\n")
+    text.add(describe_conflict(conflict))
+  }
+
+  if text.is_empty() { "\nNobody holds proof of conflicting histories.\n" } else { text }
+}
+
+fn describe_result(split: Split?) -> Text {
+  Split { readers, signed_both } =
+    split else return "All accepted checkpoints are on one history.\n"
+  "READERS {readers.first + 1} AND {readers.second + 1} ACCEPTED CONFLICTING HISTORIES\n"
+    + describe_conflict(readers.conflict)
+    + "  More witnesses are dishonest than was stated. These endorsed both: {members(signed_both)}\n"
 }
 
 fn describe_conflict(conflict: Conflict) -> Text {

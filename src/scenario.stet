@@ -9,6 +9,7 @@ pub type Conduct =
   | honest
   | rewrite  // Publishes it, and later changes it.
   | remove   // Publishes it, and later drops it.
+  | split    // Shows it to some nodes, and a changed one to the others.
 
 pub data Scenario {
   policy: Policy,

@@ -1,5 +1,6 @@
 // Carries messages between the publisher and the other nodes, round by round.
-import ./checkpoint { Conflict, Objection }
+import ./audit { Split, find_disagreement, find_split }
+import ./checkpoint { Checkpoint, Conflict, Objection }
 import ./message { Message }
 import ./network { Network }
 import ./nodes { Nodes }
@@ -13,9 +14,14 @@ const closing_rounds = 10
 
 pub type Node = witness(Size) | reader(Size)
 
+// A conflict between what two nodes hold at the end.
+pub data Comparison { first: Node, second: Node, conflict: Conflict }
+
 pub data Outcome {
   nodes: Nodes,
   proofs: Map<Node, Conflict>,  // The first conflict that each node was shown.
+  comparison: Comparison?,
+  split: Split?,
   sent: Int,
   lost: Int,
 }
@@ -27,8 +33,17 @@ type Simulation {
   network: Network<Message>,
   proofs: Map<Node, Conflict> = Map(),
 }
+  claim @nodes.policy == @scenario.policy and @nodes.dishonest_count() == @scenario.corrupt
 
 pub fn run(scenario: Scenario) -> Outcome {
+  // Within the stated number of dishonest witnesses, all that readers accept is one history.
+  claim if scenario.corrupt <= scenario.policy.tolerated { result.split is none }
+  claim if result.split is none {
+    every first in result.nodes.readers {
+      every second in result.nodes.readers { first.agrees_with(second) }
+    }
+  }
+
   var simulation = Simulation {
     scenario,
     nodes: Nodes(scenario.policy, scenario.corrupt, scenario.readers),
@@ -37,6 +52,8 @@ pub fn run(scenario: Scenario) -> Outcome {
   }
 
   for round in 1..=scenario.entries + closing_rounds {
+    invariant simulation.scenario == scenario
+
     for message in simulation.publisher.start_round() { simulation.send(message) }
     while simulation.network.receive_by(round * ticks_per_round) is some(message) {
       simulation.deliver(message)
@@ -46,10 +63,34 @@ pub fn run(scenario: Scenario) -> Outcome {
   while simulation.network.receive() is some(message) { simulation.deliver(message) }
 
   Outcome {
-    nodes: take simulation.nodes,
-    proofs: take simulation.proofs,
+    nodes: simulation.nodes,
+    proofs: simulation.proofs,
+    comparison: compare_nodes(simulation.nodes),
+    split: find_split(simulation.nodes),
     sent: simulation.network.sent,
     lost: simulation.network.lost,
+  }
+}
+
+// Dishonest witnesses take no part, since they'd keep back whatever told against the publisher.
+fn compare_nodes(nodes: Nodes) -> Comparison? {
+  var holders = List<Node>(), held = List<Checkpoint>()
+  for index, reader in nodes.readers {
+    holders.push(:reader(index))
+    held.push(reader.latest())
+  }
+
+  for index, member in nodes.witnesses {
+    :honest(witness) = member else continue
+    holders.push(:witness(index))
+    held.push(witness.latest)
+  }
+
+  found = try find_disagreement(held)
+  Comparison {
+    first: holders[found.first],
+    second: holders[found.second],
+    conflict: found.conflict,
   }
 }
 

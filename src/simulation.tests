@@ -54,7 +54,8 @@ test "nothing is accepted if every message is lost" {
 }
 
 test "late and lost messages never make an honest publisher look dishonest" (seed: Int) {
-  expect run(Scenario { ..calm(), lagging: 4, lag: 5, loss: 20, seed }).proofs.is_empty()
+  outcome = run(Scenario { ..calm(), lagging: 4, lag: 5, loss: 20, seed })
+  expect outcome.proofs.is_empty() and outcome.comparison is none
 }
 
 test "every honest node catches a changed entry, and readers keep the original" (seed: Int) {
@@ -71,4 +72,60 @@ test "dropping the last entry leaves no proof, but no reader goes back" (seed: I
   outcome = run(Scenario { ..calm(), conduct: :remove, target: 6, seed })
   expect outcome.proofs.is_empty()
   for reader in 0..2 { expect outcome.lengths_accepted(reader).last() == 6 }
+}
+
+test "a split succeeds exactly when the dishonest can fill the overlap of two thresholds" {
+  for witnesses in 1..=8 {
+    for threshold in witnesses / 2 + 1..=witnesses {
+      for corrupt in 0..=witnesses {
+        policy = Policy(witnesses, 0, threshold)
+        outcome = run(Scenario { ..calm(), policy, corrupt, conduct: :split })
+        expect (outcome.split is not none) == (corrupt >= 2 * threshold - witnesses)
+      }
+    }
+  }
+}
+
+type Small = Int where 0 <= it <= 8
+
+data Draw {
+  honest: Small,
+  dishonest: Small,
+  lagging: Small,
+  lag: Small,
+  loss: Small,
+  before_target: Small,
+  after_target: Small,
+  conduct: Conduct,
+  seed: Int,
+}
+
+test "in any run, accepted checkpoints agree and proofs name the target" (draw: Draw) {
+  witnesses = draw.honest + 1 + draw.dishonest
+  target = draw.before_target + 1
+  outcome = run(Scenario {
+    policy: Policy(witnesses, draw.dishonest, none),
+    corrupt: draw.dishonest,
+    lagging: draw.lagging % (witnesses + 1),
+    lag: draw.lag,
+    loss: draw.loss * 10,
+    readers: 3,
+    entries: target + draw.after_target,
+    conduct: draw.conduct,
+    target,
+    seed: draw.seed,
+  })
+
+  var texts = List<Text>()
+  for reader in outcome.nodes.readers {
+    for acceptance in reader.accepted {
+      texts.push(acceptance.checkpoint.entries().join("|") + "|")
+    }
+  }
+
+  expect texts.all(a => texts.all(b => a.starts_with(b) or b.starts_with(a)))
+
+  var conflicts = outcome.proofs.values()
+  if outcome.comparison is some(comparison) { conflicts.push(comparison.conflict) }
+  expect conflicts.all(conflict => draw.conduct is not :honest and conflict.index == target - 1)
 }
