@@ -22,6 +22,7 @@ data Options {
   publisher: Conduct = :split,  // what the publisher does
   target: Count?,  // the entry that it tampers with (default: the middle one)
   seed: Int = 1,  // the same seed repeats a run
+  trace: Bool,  // also print each decision and each lost message
 }
 
 Options is cli.Cli { publisher as "--publisher" }
@@ -51,7 +52,20 @@ fn to_scenario(options: Options) -> Scenario {
   if target > entries { fail Invalid { reason: "--target is above --entries" } }
 
   conduct = options.publisher
-  Scenario { policy, corrupt, lagging, lag, loss, readers, entries, conduct, target, seed }
+  is_traced = options.trace
+  Scenario {
+    policy,
+    corrupt,
+    lagging,
+    lag,
+    loss,
+    readers,
+    entries,
+    conduct,
+    target,
+    seed,
+    is_traced,
+  }
 }
 
 fn main() -> u8 {
@@ -63,6 +77,7 @@ fn main() -> u8 {
   outcome = simulation.run(scenario)
   io.with_stdout(add => {
     add(report.describe_scenario(scenario))
+    for event in outcome.events { add(report.describe_event(event)) }
     add(report.describe_outcome(outcome))
   }) catch e {
     return io.report(3, "witnesses: the output is incomplete: {e}")

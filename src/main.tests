@@ -79,6 +79,17 @@ test "beyond the stated number, it names the entry and the witnesses" with scena
   })
 }
 
+test "the trace shows refusals and losses, and doesn't change the run" with scenarios {
+  with_tool(() => {
+    traced = run_command("--trace").stdout
+    expect traced.contains("reader 2 refuses altered length 6: it has 4 real endorsers\n")
+    expect traced.contains("Messages: ") and traced.contains(" {traced.count(" is lost")} lost\n")
+
+    untraced = traced.lines().filter(line => not line.starts_with("  round "))
+    expect untraced == run_command("").stdout.lines()
+  })
+}
+
 test "unsafe thresholds are refused" with scenarios {
   with_tool(() => {
     expect run_command("--threshold 4") == refused(

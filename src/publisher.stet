@@ -51,7 +51,7 @@ pub fn Publisher.receive(
   checkpoint: Checkpoint,
 ) -> List<Message> {
   @last_heard[endorsement.witness] = endorsement
-  version: Version = if @original.has(checkpoint) { :original } else { :altered }
+  version: Version = if @is_altered(checkpoint) { :altered } else { :original }
   threshold = @scenario.policy.threshold
   edit history = if version is :original { @original } else { @altered }
   if history.collect(checkpoint.length, endorsement, threshold) {
@@ -60,6 +60,8 @@ pub fn Publisher.receive(
     []
   }
 }
+
+pub fn Publisher.is_altered(self, checkpoint: Checkpoint) -> Bool { not @original.has(checkpoint) }
 
 fn Publisher.history(self, version: Version) -> read History {
   match version {

@@ -1,9 +1,9 @@
 // Puts a run into words. Witnesses, readers and entries are numbered from 1 here.
 import ./audit { Split }
-import ./checkpoint { Conflict }
+import ./checkpoint { Conflict, Objection }
 import ./reader { Reader }
 import ./scenario { Scenario }
-import ./simulation { Comparison, Node, Outcome }
+import ./simulation { Comparison, Event, Node, Outcome }
 
 pub fn describe_scenario(scenario: Scenario) -> Text {
   policy = scenario.policy
@@ -21,6 +21,34 @@ fn describe_conduct(scenario: Scenario) -> Text {
     :rewrite => "publishes entry {scenario.target}, and then rewrites it"
     :remove => "publishes entry {scenario.target}, and then removes it"
     :split => "shows different nodes two versions of entry {scenario.target}"
+  }
+}
+
+pub fn describe_event(event: Event) -> Text {
+  subject = if event.is_altered { "altered length {event.length}" } else { "length {event.length}" }
+  what = match event.happening {
+    :lost_on_the_way(node) => "{subject} is lost on its way to {name(node)}"
+    :reply_lost(witness) => "witness {witness + 1}'s endorsement of {subject} is lost"
+    :answered(witness, answer) => "witness {witness + 1} " + match answer {
+      :endorsed(_) => "endorses {subject}"
+      :refused(objection) => "refuses {subject}: {describe_objection(objection)}"
+    }
+    :judged(reader, verdict) => "reader {reader + 1} " + match verdict {
+      :accepted => "accepts {subject}"
+      :already_held => "already holds {subject}"
+      :too_few(count) =>
+        "refuses {subject}: it has {count.with_noun("real endorser", "real endorsers")}"
+      :refused(objection) => "refuses {subject}: {describe_objection(objection)}"
+    }
+  }
+
+  "  round {event.round}: {what}\n"
+}
+
+fn describe_objection(objection: Objection) -> Text {
+  match objection {
+    :older => "it holds a longer one"
+    :conflicting(conflict) => "entry {conflict.index + 1} differs"
   }
 }
 

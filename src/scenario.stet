@@ -22,4 +22,5 @@ pub data Scenario {
   conduct: Conduct,
   target: Count,  // Entries count from 1.
   seed: Int,
+  is_traced: Bool = false,
 } where corrupt <= policy.witnesses and lagging <= policy.witnesses and target <= entries

@@ -3,8 +3,9 @@ import ./audit { Split, find_disagreement, find_split }
 import ./checkpoint { Checkpoint, Conflict, Objection }
 import ./message { Message }
 import ./network { Network }
-import ./nodes { Nodes }
+import ./nodes { Answer, Nodes }
 import ./publisher { Publisher }
+import ./reader { Verdict }
 import ./scenario { Scenario }
 
 const ticks_per_round = 10  // Enough for a request and its reply, unless the witness lags.
@@ -17,11 +18,21 @@ pub type Node = witness(Size) | reader(Size)
 // A conflict between what two nodes hold at the end.
 pub data Comparison { first: Node, second: Node, conflict: Conflict }
 
+pub type Happening =
+  | lost_on_the_way(to: Node)
+  | reply_lost(witness: Int)
+  | answered(witness: Size, answer: Answer)
+  | judged(reader: Size, verdict: Verdict)
+
+// What became of a message about a checkpoint of this length.
+pub data Event { round: Int, length: Size, is_altered: Bool, happening: Happening }
+
 pub data Outcome {
   nodes: Nodes,
   proofs: Map<Node, Conflict>,  // The first conflict that each node was shown.
   comparison: Comparison?,
   split: Split?,
+  events: List<Event>,  // Empty unless the run is traced.
   sent: Int,
   lost: Int,
 }
@@ -32,6 +43,7 @@ type Simulation {
   publisher: Publisher,
   network: Network<Message>,
   proofs: Map<Node, Conflict> = Map(),
+  events: List<Event> = [],
 }
   claim @nodes.policy == @scenario.policy and @nodes.dishonest_count() == @scenario.corrupt
 
@@ -67,6 +79,7 @@ pub fn run(scenario: Scenario) -> Outcome {
     proofs: simulation.proofs,
     comparison: compare_nodes(simulation.nodes),
     split: find_split(simulation.nodes),
+    events: simulation.events,
     sent: simulation.network.sent,
     lost: simulation.network.lost,
   }
@@ -96,13 +109,21 @@ fn compare_nodes(nodes: Nodes) -> Comparison? {
 
 fn Simulation.send(edit self, message: Message) {
   is_late = message is :request(witness, _) and witness < @scenario.lagging
-  _ = @network.send(message, if is_late { @scenario.lag * ticks_per_round } else { 0 })
+  if @network.send(message, if is_late { @scenario.lag * ticks_per_round } else { 0 }) { return }
+
+  match message {
+    :request(to, checkpoint) => @record(checkpoint, :lost_on_the_way(:witness(to)))
+    :reply(endorsement, checkpoint) => @record(checkpoint, :reply_lost(endorsement.witness))
+    :announcement(to, certificate) => @record(certificate.checkpoint, :lost_on_the_way(:reader(to)))
+  }
 }
 
 fn Simulation.deliver(edit self, message: Message) {
   match message {
     :request(witness, checkpoint) => {
-      match @nodes.offer(witness, checkpoint) {
+      answer = @nodes.offer(witness, checkpoint)
+      @record(checkpoint, :answered(witness, answer))
+      match answer {
         :endorsed(endorsement) => @send(:reply(endorsement, checkpoint))
         :refused(objection) => @keep_proof(:witness(witness), objection)
       }
@@ -111,13 +132,24 @@ fn Simulation.deliver(edit self, message: Message) {
       for announcement in @publisher.receive(endorsement, checkpoint) { @send(announcement) }
     }
     :announcement(reader, certificate) => {
-      if @nodes.show(reader, certificate) is :refused(objection) {
-        @keep_proof(:reader(reader), objection)
-      }
+      verdict = @nodes.show(reader, certificate)
+      @record(certificate.checkpoint, :judged(reader, verdict))
+      if verdict is :refused(objection) { @keep_proof(:reader(reader), objection) }
     }
   }
 }
 
 fn Simulation.keep_proof(edit self, node: Node, objection: Objection) {
   if objection is :conflicting(conflict) and not @proofs.has(node) { @proofs[node] = conflict }
+}
+
+fn Simulation.record(edit self, checkpoint: Checkpoint, happening: Happening) {
+  if not @scenario.is_traced { return }
+
+  @events.push(Event {
+    round: @network.now / ticks_per_round + 1,
+    length: checkpoint.length,
+    is_altered: @publisher.is_altered(checkpoint),
+    happening,
+  })
 }
