@@ -81,6 +81,7 @@ pub fn Nodes.offer(edit self, index: Size, checkpoint: Checkpoint) -> Answer {
     @signatures == old @signatures
   }
 
+  claim @readers == old @readers
   claim @policy == old @policy and @dishonest_count() == (old self).dishonest_count()
 
   if edit @witnesses[index] is :honest(witness) {
@@ -94,6 +95,11 @@ pub fn Nodes.offer(edit self, index: Size, checkpoint: Checkpoint) -> Answer {
 pub fn Nodes.show(edit self, index: Size, certificate: Certificate) -> Verdict {
   require index < @readers.size
   claim @policy == old @policy and @witnesses == old @witnesses
+
+  // The record of what was accepted is complete, so `readers_agree` covers the whole past.
+  claim @readers.size == (old @readers).size
+  claim every at, reader in old @readers { reader.accepted.is_prefix_of(@readers[at].accepted) }
+  claim if result is :accepted { @readers[index].latest() == certificate.checkpoint }
 
   @readers[index].consider(certificate, @policy, @signatures)
 }
