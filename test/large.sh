@@ -1,0 +1,17 @@
+#!/bin/sh
+# Runs the built program on a long register, and with many witnesses and readers.
+set -eu
+
+"$PROGRAM" --entries 3000 --publisher honest > out
+[ "$(grep -c '^  length 3000,' out)" = 2 ]
+grep -qx 'Nobody holds proof of conflicting histories.' out
+
+crowd='--witnesses 1000 --dishonest 333 --readers 50 --entries 40 --loss 0'
+"$PROGRAM" $crowd > out
+grep -qx 'All accepted checkpoints are on one history.' out
+grep -q 'first differ at entry 20:' out
+
+code=0
+"$PROGRAM" $crowd --corrupt 334 > out || code=$?
+[ "$code" = 1 ]
+grep -qx 'READERS 1 AND 2 ACCEPTED CONFLICTING HISTORIES' out
