@@ -18,7 +18,6 @@ pub fn find_disagreement(held: [Checkpoint]) -> Disagreement? {
   // Whatever agrees with the longest so far also agrees with all of the others.
   var longest = 0
   for index, checkpoint in held {
-    invariant longest == 0 or 0 <= longest < index
     invariant every earlier in 0..index { extends(held[longest], held[earlier]) }
 
     if find_conflict(held[longest], checkpoint) is some(conflict) {

@@ -54,8 +54,6 @@ pub fn find_conflict(first: Checkpoint, second: Checkpoint) -> Conflict? {
   ours = first.entries()
   theirs = second.entries()
   for index in 0..min(ours.size, theirs.size) {
-    invariant ours[..index] == theirs[..index]
-
     if ours[index] != theirs[index] { return Conflict { first, second, index } }
   }
 

@@ -73,7 +73,7 @@ pub proof fn double_signers_are_dishonest(
   claim both.count(is_in => is_in) > nodes.policy.tolerated
   claim nodes.dishonest_count() > nodes.policy.tolerated
 
-  only_the_dishonest_endorse_both(nodes, a, b)
-  groups_overlap(nodes.witnesses, a.endorsed_by, b.endorsed_by)
+  only_the_dishonest_endorse_both(nodes, a, b)                   // So nobody honest is named.
+  groups_overlap(nodes.witnesses, a.endorsed_by, b.endorsed_by)  // So too many are dishonest.
   count_of_both(a.endorsed_by, b.endorsed_by, both)
 }
