@@ -17,3 +17,17 @@
    differs.
 6. Nobody honest is accused, whether publisher or witness.
 7. An honest publisher's register is accepted once enough of its messages get through.
+
+## Other rules
+- A witness endorses its latest checkpoint again if asked, and refuses a shorter one. A shorter one
+  isn't proof of anything, since it may just be late. So dropping the last entry leaves no proof.
+- A reader refuses a shorter or conflicting checkpoint, however many witnesses endorsed it.
+- The publisher signs each checkpoint, so two that conflict are proof even with no endorsements.
+- Each node reports only the first conflict that it's shown. At the end, the readers and the honest
+  witnesses compare their latest checkpoints, with no loss, and the first conflict is reported.
+- The dishonest witnesses are the last by number, and endorse whatever they're sent. The lagging
+  ones are the first by number. One witness can be both.
+- The publisher adds one made-up submission in each round, and keeps resending for 10 rounds after
+  the last. With heavy loss, readers may end up without the whole register.
+- `rewrite` and `remove` tamper two rounds after the target is published. `split` does so at once,
+  and deceives the even-numbered readers, and every honest witness that the original can spare.
