@@ -39,6 +39,25 @@ fn explain(refusal: Refusal, options: Options) -> Text {
 }
 
 fn to_scenario(options: Options) -> Scenario {
+  // Options are refused only if they're unsafe, or name more than there is.
+  claim succeeds
+    == (options.dishonest < options.witnesses
+      and (if options.threshold is some(wanted) {
+        options.witnesses + options.dishonest < 2 * wanted and wanted <= options.witnesses
+      })
+      and (options.corrupt else 0) <= options.witnesses
+      and (options.lagging else 0) <= options.witnesses
+      and (options.target else 1) <= options.entries)
+
+  // Readers require what was asked for, or else the lowest threshold that's safe.
+  claim if succeeds {
+    result.policy.witnesses == options.witnesses
+      and result.policy.tolerated == options.dishonest
+      and result.policy.threshold
+        == (options.threshold else ((options.witnesses + options.dishonest) / 2 + 1))
+      and result.corrupt == (options.corrupt else options.dishonest)
+  }
+
   Options { witnesses, lag, loss, readers, entries, seed, .. } = options
   policy = Policy(witnesses, options.dishonest, options.threshold) catch refusal {
     fail Invalid { reason: explain(refusal, options) }

@@ -37,6 +37,9 @@ pub fn Policy.new(witnesses: Size, tolerated: Size, threshold: Size?) -> Policy 
   }
 
   claim if succeeds and threshold is some(wanted) { result.threshold == wanted }
+  claim if succeeds and threshold is none {
+    fewest_shared(witnesses, result.threshold - 1) <= tolerated
+  }
 
   if tolerated >= witnesses { fail Refusal.too_few_witnesses }
   lowest = lowest_safe_threshold(witnesses, tolerated)
