@@ -1,6 +1,8 @@
 import ./checkpoint { Checkpoint }
 import ./nodes { Nodes }
+import ./policy { Policy }
 import ./reader { Certificate, Verdict }
+import ./scenario { Conduct, Scenario }
 import ./signatures { Endorsement }
 
 // A checkpoint with an entry for each letter.
@@ -23,4 +25,52 @@ pub fn publish(edit nodes: Nodes, letters: Str, witnesses: [Size], reader: Size)
   }
 
   nodes.show(reader, Certificate { checkpoint, endorsements })
+}
+
+// Five of seven witnesses are required, and nothing goes wrong.
+pub fn calm() -> Scenario {
+  Scenario {
+    policy: Policy(7, 2, 5),
+    corrupt: 2,
+    lagging: 0,
+    lag: 0,
+    loss: 0,
+    readers: 2,
+    entries: 6,
+    conduct: :honest,
+    target: 3,
+    seed: 1,
+  }
+}
+
+pub type Small = Int where 0 <= it <= 8
+
+// Any small scenario that's within the stated number of dishonest witnesses.
+pub data Draw {
+  honest: Small,
+  dishonest: Small,
+  lagging: Small,
+  lag: Small,
+  loss: Small,
+  before_target: Small,
+  after_target: Small,
+  conduct: Conduct,
+  seed: Int,
+}
+
+pub fn Draw.scenario(self) -> Scenario {
+  witnesses = @honest + 1 + @dishonest
+  target = @before_target + 1
+  Scenario {
+    policy: Policy(witnesses, @dishonest, none),
+    corrupt: @dishonest,
+    lagging: @lagging % (witnesses + 1),
+    lag: @lag,
+    loss: @loss * 10,
+    readers: 3,
+    entries: target + @after_target,
+    conduct: @conduct,
+    target,
+    seed: @seed,
+  }
 }

@@ -1,21 +1,6 @@
+import ./helpers { Draw, calm }
 import ./policy { Policy }
 import ./scenario { Conduct }
-
-// Five of seven witnesses are required, and nothing goes wrong.
-fn calm() -> Scenario {
-  Scenario {
-    policy: Policy(7, 2, 5),
-    corrupt: 2,
-    lagging: 0,
-    lag: 0,
-    loss: 0,
-    readers: 2,
-    entries: 6,
-    conduct: :honest,
-    target: 3,
-    seed: 1,
-  }
-}
 
 fn Outcome.lengths_accepted(self, reader: Size) -> List<Size> {
   @nodes.readers[reader].accepted.map(acceptance => acceptance.checkpoint.length)
@@ -86,35 +71,9 @@ test "a split succeeds exactly when the dishonest can fill the overlap of two th
   }
 }
 
-type Small = Int where 0 <= it <= 8
-
-data Draw {
-  honest: Small,
-  dishonest: Small,
-  lagging: Small,
-  lag: Small,
-  loss: Small,
-  before_target: Small,
-  after_target: Small,
-  conduct: Conduct,
-  seed: Int,
-}
-
 test "in any run, accepted checkpoints agree and proofs name the target" (draw: Draw) {
-  witnesses = draw.honest + 1 + draw.dishonest
-  target = draw.before_target + 1
-  outcome = run(Scenario {
-    policy: Policy(witnesses, draw.dishonest, none),
-    corrupt: draw.dishonest,
-    lagging: draw.lagging % (witnesses + 1),
-    lag: draw.lag,
-    loss: draw.loss * 10,
-    readers: 3,
-    entries: target + draw.after_target,
-    conduct: draw.conduct,
-    target,
-    seed: draw.seed,
-  })
+  scenario = draw.scenario()
+  outcome = run(scenario)
 
   var texts = List<Text>()
   for reader in outcome.nodes.readers {
@@ -127,5 +86,7 @@ test "in any run, accepted checkpoints agree and proofs name the target" (draw: 
 
   var conflicts = outcome.proofs.values()
   if outcome.comparison is some(comparison) { conflicts.push(comparison.conflict) }
-  expect conflicts.all(conflict => draw.conduct is not :honest and conflict.index == target - 1)
+  expect conflicts.all(
+    conflict => draw.conduct is not :honest and conflict.index == scenario.target - 1
+  )
 }

@@ -1,0 +1,283 @@
+import ./audit { find_split }
+import ./checkpoint { find_conflict }
+import ./helpers { Draw, Small, calm, publish, spelled }
+import ./nodes { Nodes }
+import ./policy { Policy }
+import ./scenario { Conduct }
+import ./signatures { Endorsement }
+import ./simulation { Happening }
+
+fn conflict_of(first: Str, second: Str) -> Conflict {
+  find_conflict(spelled(first), spelled(second)) else panic("they don't conflict")
+}
+
+fn heading_lines(scenario: Scenario) -> List<Text> {
+  describe_scenario(scenario).lines().map(line => "{line}")
+}
+
+test "the heading gives the policy, and who misbehaves" {
+  expected = """
+    Readers require endorsements from 8 of 9 witnesses, which is safe if no more than 1 of them lie.
+    Publisher: honest
+    Dishonest witnesses: 7 to 9
+    Lagging witnesses: 1 to 4
+
+    """
+  scenario = Scenario { ..calm(), policy: Policy(9, 1, 8), corrupt: 3, lagging: 4 }
+  expect describe_scenario(scenario) == expected
+  expect heading_lines(Scenario { ..calm(), corrupt: 2, lagging: 1 })[2..]
+    == ["Dishonest witnesses: 6, 7", "Lagging witnesses: 1"]
+}
+
+fn conduct_line(conduct: Conduct) -> Text {
+  heading_lines(Scenario { ..calm(), conduct, target: 4 })[1]
+}
+
+test conduct_line {
+  :rewrite => "Publisher: publishes entry 4, and then rewrites it"
+  :remove  => "Publisher: publishes entry 4, and then removes it"
+  :split   => "Publisher: shows different nodes two versions of entry 4"
+}
+
+fn traced(happening: Happening) -> Text {
+  describe_event(Event { round: 9, length: 7, is_altered: false, happening })
+}
+
+test "the trace says what was lost, and where" {
+  expect traced(:lost_on_the_way(:witness(3)))
+    == "  round 9: length 7 is lost on its way to witness 4\n"
+  expect traced(:lost_on_the_way(:reader(2)))
+    == "  round 9: length 7 is lost on its way to reader 3\n"
+  expect describe_event(Event { round: 2, length: 5, is_altered: true, happening: :reply_lost(3) })
+    == "  round 2: witness 4's endorsement of altered length 5 is lost\n"
+}
+
+test "the trace gives each witness's answer" {
+  expect traced(:answered(3, :endorsed(Endorsement { witness: 3, serial: 0 })))
+    == "  round 9: witness 4 endorses length 7\n"
+  expect traced(:answered(3, :refused(:older)))
+    == "  round 9: witness 4 refuses length 7: it holds a longer one\n"
+  expect traced(:answered(3, :refused(:conflicting(conflict_of("abcdef", "abcdxyz")))))
+    == "  round 9: witness 4 refuses length 7: entry 5 differs\n"
+}
+
+test "the trace gives each reader's verdict" {
+  expect traced(:judged(2, :accepted)) == "  round 9: reader 3 accepts length 7\n"
+  expect traced(:judged(2, :already_held)) == "  round 9: reader 3 already holds length 7\n"
+  expect traced(:judged(2, :too_few(1)))
+    == "  round 9: reader 3 refuses length 7: it has 1 real endorser\n"
+  expect traced(:judged(2, :refused(:older)))
+    == "  round 9: reader 3 refuses length 7: it holds a longer one\n"
+  expect traced(:judged(2, :refused(:conflicting(conflict_of("ab", "xbcdefg")))))
+    == "  round 9: reader 3 refuses length 7: entry 1 differs\n"
+}
+
+test "a report gives each checkpoint's own endorsers and entries, and each proof's holder" {
+  var nodes = Nodes(Policy(4, 1, 3), corrupt: 2, readers: 4)
+  expect publish(edit nodes, "a", [0, 1, 3], reader: 1) is :accepted
+  expect publish(edit nodes, "abcd", [0, 2, 3], reader: 1) is :accepted
+  expect publish(edit nodes, "abx", [1, 2, 3], reader: 3) is :accepted
+  outcome = Outcome {
+    nodes,
+    proofs: Map.of_pairs([
+      (Node.reader(3), conflict_of("abx", "abcd")),
+      (Node.witness(1), conflict_of("abx", "ay")),
+    ]),
+    comparison: Comparison {
+      first: :reader(1),
+      second: :witness(2),
+      conflict: conflict_of("abcd", "z"),
+    },
+    split: find_split(nodes),
+    events: [],
+    sent: 40,
+    lost: 5,
+  }
+
+  expected = """
+    Messages: 40 sent, 5 lost
+
+    Reader 1 accepted 0 checkpoints
+
+    Reader 2 accepted 2 checkpoints
+      length 1, endorsed by 1, 2, 4
+        1. a
+      length 4, endorsed by 1, 3, 4
+        2. b
+        3. c
+        4. d
+
+    Reader 3 accepted 0 checkpoints
+
+    Reader 4 accepted 1 checkpoint
+      length 3, endorsed by 2, 3, 4
+        1. a
+        2. b
+        3. x
+
+    Proof of conflicting histories, held by reader 4
+      The publisher signed two checkpoints that first differ at entry 3:
+        length 3 has "x"
+        length 4 has "c"
+
+    Proof of conflicting histories, held by witness 2
+      The publisher signed two checkpoints that first differ at entry 2:
+        length 3 has "b"
+        length 2 has "y"
+
+    Proof of conflicting histories, from comparing reader 2 with witness 3
+      The publisher signed two checkpoints that first differ at entry 1:
+        length 4 has "a"
+        length 1 has "z"
+
+    READERS 2 AND 4 ACCEPTED CONFLICTING HISTORIES
+      The publisher signed two checkpoints that first differ at entry 3:
+        length 4 has "c"
+        length 3 has "x"
+      More witnesses are dishonest than was stated. These endorsed both: 3, 4
+
+    """
+  expect describe_outcome(outcome) == expected
+}
+
+// The rest of this file reads a printed report back, as someone who relies on it would.
+
+fn numbers_in(line: Str) -> List<Int> {
+  line.words().filter_map(word => word.trim_chars(ascii_set(",:.")).to_int())
+}
+
+data Listed { entries: List<Text>, endorsers: List<Int> }
+
+// The checkpoints in one reader's paragraph, each with all of its entries.
+fn read_checkpoints(paragraph: Str) -> List<Listed> {
+  var lengths = List<Int>(), endorsers = List<List<Int>>(), register = List<Text>()
+  for line in paragraph.lines()[1..] {
+    if line.starts_with("  length ") {
+      expect register.size == (lengths.last() else 0)
+      numbers = numbers_in(line)
+      lengths.push(numbers[0])
+      endorsers.push(numbers[1..])
+    } else {
+      entry = line.strip_prefix("    {register.size + 1}. ") else panic("an entry is out of place")
+      register.push(entry)
+    }
+  }
+
+  expect register.size == (lengths.last() else 0)
+  List.filled_by(lengths.size, at => {
+    Listed { entries: register[..lengths[at]], endorsers: endorsers[at] }
+  })
+}
+
+// `number` counts from 1.
+fn has_signed(nodes: Nodes, number: Int, entries: [Text]) -> Bool {
+  nodes.signatures.records.any(record => {
+    record.witness == number - 1 and record.checkpoint.entries() == entries
+  })
+}
+
+// A paragraph that sets out this conflict, judged from its two checkpoints and not from its index.
+fn expect_conflict(paragraph: Str, conflict: Conflict) {
+  lines = paragraph.lines()
+  [entry] = numbers_in(lines[1]) else panic("no entry is named")
+  first = conflict.first.entries()
+  second = conflict.second.entries()
+  expect first[..entry - 1] == second[..entry - 1] and first[entry - 1] != second[entry - 1]
+  expect lines[2] == "    length {first.size} has \"{first[entry - 1]}\""
+  expect lines[3] == "    length {second.size} has \"{second[entry - 1]}\""
+}
+
+fn read_node(words: Str) -> Node {
+  index = numbers_in(words)[0] - 1
+  if words.starts_with("reader ") { return :reader(index) }
+
+  expect words.starts_with("witness ")
+  :witness(index)
+}
+
+fn expect_true_readers(paragraphs: [Str], nodes: Nodes) {
+  expect paragraphs.size == nodes.readers.size
+  for index, reader in nodes.readers {
+    expect numbers_in(paragraphs[index].lines()[0]) == [index + 1, reader.accepted.size]
+    checkpoints = read_checkpoints(paragraphs[index])
+    expect checkpoints.size == reader.accepted.size
+    for at, listed in checkpoints {
+      acceptance = reader.accepted[at]
+      expect listed.entries == acceptance.checkpoint.entries()
+      expect Set.of(listed.endorsers).size == acceptance.endorsed_by.count(is_in => is_in)
+      for number in listed.endorsers {
+        expect acceptance.endorsed_by[number - 1] and has_signed(nodes, number, listed.entries)
+      }
+    }
+  }
+}
+
+fn expect_true_proofs(paragraphs: [Str], outcome: Outcome) {
+  var holders = List<Node>(), comparisons = 0
+  for paragraph in paragraphs {
+    source = paragraph.lines()[0].trim_prefix("Proof of conflicting histories, ")
+    if source.strip_prefix("held by ") is some(words) {
+      holders.push(read_node(words))
+      expect_conflict(paragraph, outcome.proofs[read_node(words)])
+    } else {
+      comparison = outcome.comparison else panic("the comparison found nothing")
+      pair = source.trim_prefix("from comparing ").split_text(" with ").list()
+      expect pair.map(words => read_node(words)) == [comparison.first, comparison.second]
+      expect_conflict(paragraph, comparison.conflict)
+      comparisons += 1
+    }
+  }
+
+  expect holders == outcome.proofs.keys()
+  expect comparisons == if outcome.comparison is none { 0 } else { 1 }
+}
+
+fn expect_true_result(paragraph: Str, nodes: Nodes) {
+  if paragraph == "All accepted checkpoints are on one history.\n" {
+    latest = nodes.readers.map(reader => reader.latest())
+    expect latest.all(a => latest.all(b => find_conflict(a, b) is none))
+    return
+  }
+
+  lines = paragraph.lines()
+  [a, b] = numbers_in(lines[0]) else panic("two readers aren't named")
+  first = nodes.readers[a - 1].latest()
+  second = nodes.readers[b - 1].latest()
+  expect_conflict(paragraph, find_conflict(first, second) else panic("those readers agree"))
+
+  blamed = numbers_in(lines[4])
+  expect blamed.size > nodes.policy.tolerated
+  for number in blamed {
+    expect has_signed(nodes, number, first.entries())
+      and has_signed(nodes, number, second.entries())
+  }
+}
+
+fn expect_true_report(outcome: Outcome) {
+  text = describe_outcome(outcome)
+  paragraphs = text.split_text("\n\n").list()
+  expect numbers_in(paragraphs[0]) == [outcome.sent, outcome.lost]
+  expect_true_readers(paragraphs.filter(it => it.starts_with("Reader ")), outcome.nodes)
+  expect_true_proofs(paragraphs.filter(it => it.starts_with("Proof ")), outcome)
+  expect text.contains("Nobody holds proof") == not text.contains("Proof of")
+  expect_true_result(paragraphs[paragraphs.size - 1], outcome.nodes)
+}
+
+test "all that a report says is true of its run" (draw: Draw, extra_corrupt: Small) {
+  scenario = draw.scenario()
+  corrupt = min(scenario.corrupt + extra_corrupt, scenario.policy.witnesses)
+  expect_true_report(simulation.run(Scenario { ..scenario, corrupt }))
+}
+
+// Heavy loss leaves some readers behind, so the split isn't always between the first two.
+test "a report of a split is true, whichever readers it's between" {
+  scenario = Scenario { ..calm(), conduct: :split, corrupt: 7, readers: 6, loss: 60 }
+  var pairs = Set<(Size, Size)>()
+  for seed in 0..40 {
+    outcome = simulation.run(Scenario { ..scenario, seed })
+    expect_true_report(outcome)
+    if outcome.split is some(split) { pairs.add((split.readers.first, split.readers.second)) }
+  }
+
+  expect pairs.size > 1
+}
