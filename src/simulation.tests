@@ -1,6 +1,7 @@
 import ./helpers { Draw, calm }
 import ./policy { Policy }
 import ./scenario { Conduct }
+import ./submissions { submission }
 
 fn Outcome.lengths_accepted(self, reader: Size) -> List<Size> {
   @nodes.readers[reader].accepted.map(acceptance => acceptance.checkpoint.length)
@@ -23,6 +24,86 @@ test "lagging witnesses that aren't needed hold nothing up" (seed: Int) {
 test "the whole register is accepted however late the witnesses are" (seed: Int, lag: u16) {
   outcome = run(Scenario { ..calm(), lagging: 7, lag, seed })
   for reader in 0..2 { expect outcome.lengths_accepted(reader).last() == 6 }
+}
+
+// For each witness, the most rounds that a request took to reach it. With no loss, each length is
+// sent in the round of that number, and only the last is ever sent again.
+fn worst_delays(scenario: Scenario) -> List<Int> {
+  var delays = List.filled(scenario.policy.witnesses, 0)
+  for event in run(Scenario { ..scenario, is_traced: true }).events {
+    if event.happening is :answered(witness, _) and event.length < scenario.entries {
+      delays[witness] = max(delays[witness], event.round - event.length)
+    }
+  }
+
+  delays
+}
+
+test "the first witnesses lag by as much as was asked, and the others don't lag" {
+  long = Scenario { ..calm(), entries: 100 }
+  expect worst_delays(Scenario { ..long, lagging: 3, lag: 4 }) == [4, 4, 4, 0, 0, 0, 0]
+  expect worst_delays(Scenario { ..long, lagging: 1, lag: 2 }) == [2, 0, 0, 0, 0, 0, 0]
+  expect worst_delays(Scenario { ..long, lagging: 0, lag: 4 }) == [0, 0, 0, 0, 0, 0, 0]
+}
+
+fn trace_of(scenario: Scenario) -> List<Event> {
+  run(Scenario { ..scenario, is_traced: true }).events
+}
+
+test "a seed repeats a run, and another seed gives another run" {
+  lossy = Scenario { ..calm(), loss: 20 }
+  traces = List.filled_by(10, seed => trace_of(Scenario { ..lossy, seed }))
+  for seed, events in traces {
+    expect trace_of(Scenario { ..lossy, seed }) == events
+    expect traces.count(other => other == events) == 1
+  }
+}
+
+test "requests, replies and announcements are all lost at the given rate" {
+  outcome = run(Scenario { ..calm(), entries: 200, loss: 20, is_traced: true })
+  expect 17 * outcome.sent <= 100 * outcome.lost <= 23 * outcome.sent
+
+  happenings = outcome.events.map(event => event.happening)
+  requests = happenings.count(happening => happening is :lost_on_the_way(:witness(_)))
+  replies = happenings.count(happening => happening is :reply_lost(_))
+  announcements = happenings.count(happening => happening is :lost_on_the_way(:reader(_)))
+  expect requests > 0 and replies > 0 and announcements > 0
+  expect requests + replies + announcements == outcome.lost
+}
+
+test "the publisher keeps asking for ten rounds after its last entry" {
+  events = trace_of(Scenario { ..calm(), loss: 100 })
+  expect events.size == 7 * 16
+  for at, event in events {
+    round = at / 7 + 1
+    expect event == Event {
+      round,
+      length: min(round, 6),
+      is_altered: false,
+      happening: :lost_on_the_way(:witness(at % 7)),
+    }
+  }
+}
+
+test "the trace has what each node really signed and accepted" (draw: Draw) {
+  scenario = Scenario { ..draw.scenario(), is_traced: true }
+  outcome = run(scenario)
+  var signed = List<(Int, Size, Bool)>(), accepted = List.filled(3, List<Size>())
+  for event in outcome.events {
+    match event.happening {
+      :answered(witness, :endorsed(_)) => signed.push((witness, event.length, event.is_altered))
+      :judged(reader, :accepted) => accepted[reader].push(event.length)
+      else => {}
+    }
+  }
+
+  register = List.filled_by(scenario.entries, index => submission(index))
+  expect signed == outcome.nodes.signatures.records.map(record => {
+    entries = record.checkpoint.entries()
+    (record.witness, record.checkpoint.length, entries != register[..entries.size])
+  })
+
+  for reader in 0..3 { expect accepted[reader] == outcome.lengths_accepted(reader) }
 }
 
 test "resending makes up for lost messages" {
