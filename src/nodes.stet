@@ -55,6 +55,11 @@ pub proof fn readers_agree(nodes: Nodes, first: Reader, second: Reader) {
 pub fn Nodes.new(policy: Policy, corrupt: Size, readers: Size) -> Nodes {
   require corrupt <= policy.witnesses
   claim result.policy == policy and result.dishonest_count() == corrupt
+  claim every index, member in result.witnesses {
+    (member is :dishonest) == (index >= policy.witnesses - corrupt)
+  }
+
+  claim result.readers.size == readers
 
   honest = List.filled(policy.witnesses - corrupt, Member.honest(Witness()))
   Nodes {
@@ -81,6 +86,26 @@ pub fn Nodes.offer(edit self, index: Size, checkpoint: Checkpoint) -> Answer {
     @signatures == old @signatures
   }
 
+  claim @signatures.upholds(old @signatures)
+
+  // Only this witness changes, and only by moving on to what it endorsed.
+  claim every at, member in old @witnesses {
+    if at == index and member is :honest(_) and result is :endorsed(_) {
+      @witnesses[at] is :honest(witness) and witness.latest == checkpoint
+    } else {
+      @witnesses[at] == member
+    }
+  }
+
+  // It cries foul exactly when the offer conflicts with what it holds, and shows those two.
+  claim if (old @witnesses)[index] is :honest(witness) {
+    if result is :refused(:conflicting(conflict)) {
+      conflict.first == witness.latest and conflict.second == checkpoint
+    } else {
+      agree(witness.latest, checkpoint)
+    }
+  }
+
   claim @readers == old @readers
   claim @policy == old @policy and @dishonest_count() == (old self).dishonest_count()
 
@@ -94,7 +119,20 @@ pub fn Nodes.offer(edit self, index: Size, checkpoint: Checkpoint) -> Answer {
 // Gives a certificate to the reader with this index.
 pub fn Nodes.show(edit self, index: Size, certificate: Certificate) -> Verdict {
   require index < @readers.size
-  claim @policy == old @policy and @witnesses == old @witnesses
+  spec held = (old @readers)[index].latest()
+
+  // What adds to the reader's checkpoint and is well endorsed is accepted, and nothing else is.
+  claim (result is :accepted)
+    == (extends(certificate.checkpoint, held)
+      and certificate.checkpoint.length > held.length
+      and certificate.endorser_count(@policy, @signatures) >= @policy.threshold)
+  claim result.is_due(held, certificate, @policy, @signatures)
+
+  // Nothing changes but the reader who accepts.
+  claim @policy == old @policy and @witnesses == old @witnesses and @signatures == old @signatures
+  claim every at, reader in old @readers {
+    if at != index or result is not :accepted { @readers[at] == reader }
+  }
 
   // The record of what was accepted is complete, so `readers_agree` covers the whole past.
   claim @readers.size == (old @readers).size

@@ -6,6 +6,17 @@ import ./signatures { Endorsement, Signatures }
 // What the publisher shows to a reader. Its endorsements may be repeated, borrowed or made up.
 pub data Certificate { checkpoint: Checkpoint, endorsements: List<Endorsement> }
 
+pub spec fn Certificate.is_endorsed_by(self, witness: Int, signatures: Signatures) -> Bool {
+  any endorsement in @endorsements {
+    endorsement.witness == witness and signatures.verify(endorsement, @checkpoint)
+  }
+}
+
+// How many different witnesses it has a real endorsement from.
+pub spec fn Certificate.endorser_count(self, policy: Policy, signatures: Signatures) -> Int {
+  range_list(0, policy.witnesses).count(witness => @is_endorsed_by(witness, signatures))
+}
+
 // `endorsed_by` has an item for each witness.
 pub data Acceptance { checkpoint: Checkpoint, endorsed_by: List<Bool> }
 
@@ -35,9 +46,37 @@ pub spec fn Reader.agrees_with(self, other: Reader) -> Bool {
 
 pub type Verdict = accepted | already_held | too_few(endorsers: Size) | refused(Objection)
 
+// The verdict is the one that a reader who holds `held` owes to this certificate.
+pub spec fn Verdict.is_due(
+  self,
+  held: Checkpoint,
+  certificate: Certificate,
+  policy: Policy,
+  signatures: Signatures,
+) -> Bool {
+  offered = certificate.checkpoint
+  is_news = extends(offered, held) and offered.length > held.length
+  endorsers = certificate.endorser_count(policy, signatures)
+  match self {
+    :accepted => is_news and endorsers >= policy.threshold
+    :too_few(count) => is_news and endorsers < policy.threshold and count == endorsers
+    :already_held => offered.entries() == held.entries()
+    :refused(:older) => extends(held, offered) and offered.length < held.length
+    :refused(:conflicting(conflict)) => conflict.first == held and conflict.second == offered
+  }
+}
+
 pub fn Reader.new() -> Reader { Reader { accepted: [] } }
 
-pub fn Reader.latest(self) -> Checkpoint { @accepted.last()?.checkpoint else Checkpoint.empty() }
+pub fn Reader.latest(self) -> Checkpoint {
+  claim if @accepted.is_empty() {
+    result.length == 0
+  } else {
+    result == @accepted[@accepted.size - 1].checkpoint
+  }
+
+  @accepted.last()?.checkpoint else Checkpoint.empty()
+}
 
 // Says for each witness whether the certificate has a real endorsement from it.
 fn verified_endorsers(
@@ -47,10 +86,10 @@ fn verified_endorsers(
 ) -> List<Bool> {
   claim result.size == policy.witnesses
   claim every witness, has_endorsed in result {
-    has_endorsed == any endorsement in certificate.endorsements {
-      endorsement.witness == witness and signatures.verify(endorsement, certificate.checkpoint)
-    }
+    has_endorsed == certificate.is_endorsed_by(witness, signatures)
   }
+
+  claim result.count(has_endorsed => has_endorsed) == certificate.endorser_count(policy, signatures)
 
   var endorsed_by = List.filled(policy.witnesses, false)
   for endorsement in certificate.endorsements {
@@ -75,6 +114,7 @@ pub fn Reader.consider(
   spec endorsed_by = verified_endorsers(certificate, policy, signatures)
   claim (result is :accepted)
     == (is_news and endorsed_by.count(has_endorsed => has_endorsed) >= policy.threshold)
+  claim result.is_due(before, certificate, policy, signatures)
   claim if result is :accepted {
     @accepted == old @accepted + [Acceptance { checkpoint: certificate.checkpoint, endorsed_by }]
       and is_endorsed(@accepted[@accepted.size - 1], policy, signatures)

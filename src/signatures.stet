@@ -18,9 +18,19 @@ pub spec fn Signatures.has_signed(self, witness: Int, checkpoint: Checkpoint) ->
   }
 }
 
+// Every endorsement that verified by `earlier` still does.
+pub spec fn Signatures.upholds(self, earlier: Signatures) -> Bool {
+  every endorsement: Endorsement {
+    every checkpoint: Checkpoint {
+      if earlier.verify(endorsement, checkpoint) { @verify(endorsement, checkpoint) }
+    }
+  }
+}
+
 pub fn Signatures.sign(edit self, witness: Int, checkpoint: Checkpoint) -> Endorsement {
   claim @records == old @records + [Record { witness, checkpoint }]
   claim result.witness == witness and @verify(result, checkpoint)
+  claim @upholds(old self)
 
   @records.push(Record { witness, checkpoint })
   Endorsement { witness, serial: @records.size - 1 }

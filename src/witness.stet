@@ -11,6 +11,9 @@ pub fn Witness.consider(edit self, offered: Checkpoint) -> Objection? {
   claim (result is none) == extends(offered, old @latest)
   claim @latest == if result is none { offered } else { old @latest }
   claim (result is some(:conflicting(_))) == not agree(old @latest, offered)
+  claim if result is some(:conflicting(conflict)) {
+    conflict.first == old @latest and conflict.second == offered
+  }
 
   objection = find_objection(@latest, offered)
   if objection is none { @latest = offered }
