@@ -1,6 +1,6 @@
 // All of the witnesses and readers. The publisher and the network reach them only through `offer`
 // and `show`, so what's claimed here holds whatever those two send, in any order.
-part proofs/agreement
+part proofs/agreement, proofs/progress
 
 import ./checkpoint { Checkpoint, Objection, agree, extends }
 import ./policy { Policy }
