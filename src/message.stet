@@ -7,3 +7,10 @@ pub type Message =
   | request(witness: Size, checkpoint: Checkpoint)
   | reply(endorsement: Endorsement, checkpoint: Checkpoint)
   | announcement(reader: Size, certificate: Certificate)
+
+pub spec fn Message.checkpoint(self) -> Checkpoint {
+  match self {
+    :request(_, checkpoint) | :reply(_, checkpoint) => checkpoint
+    :announcement(_, certificate) => certificate.checkpoint
+  }
+}

@@ -1,6 +1,6 @@
 // Carries messages between the publisher and the other nodes, round by round.
 import ./audit { Split, find_disagreement, find_split }
-import ./checkpoint { Checkpoint, Conflict, Objection }
+import ./checkpoint { Checkpoint, Conflict, Objection, agree }
 import ./message { Message }
 import ./network { Network }
 import ./nodes { Answer, Nodes }
@@ -14,6 +14,26 @@ const ticks_per_round = 10  // Enough for a request and its reply, unless the wi
 const closing_rounds = 10
 
 pub type Node = witness(Size) | reader(Size)
+
+// The latest checkpoint of a reader or an honest witness.
+spec fn held_by(nodes: Nodes, node: Node) -> Checkpoint? {
+  match node {
+    :reader(index) => if index < nodes.readers.size { nodes.readers[index].latest() } else { none }
+    :witness(index) => if nodes.witnesses.get(index) is some(:honest(it)) {
+      it.latest
+    } else {
+      none
+    }
+  }
+}
+
+spec fn is_addressed_to(message: Message, node: Node) -> Bool {
+  match message {
+    :request(index, _) => node == :witness(index)
+    :reply(_, _) => false
+    :announcement(index, _) => node == :reader(index)
+  }
+}
 
 // A conflict between what two nodes hold at the end.
 pub data Comparison { first: Node, second: Node, conflict: Conflict }
@@ -119,6 +139,20 @@ fn Simulation.send(edit self, message: Message) {
 }
 
 fn Simulation.deliver(edit self, message: Message) {
+  // A node keeps the first conflict that it's shown, and no other proof comes or goes.
+  claim every node: Node {
+    if is_addressed_to(message, node)
+        and not (old @proofs).has(node)
+        and held_by(old @nodes, node) is some(held)
+        and not agree(held, message.checkpoint()) {
+      @proofs.get(node) is some(conflict)
+        and conflict.first == held
+        and conflict.second == message.checkpoint()
+    } else {
+      @proofs.get(node) == (old @proofs).get(node)
+    }
+  }
+
   match message {
     :request(witness, checkpoint) => {
       answer = @nodes.offer(witness, checkpoint)

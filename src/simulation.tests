@@ -134,6 +134,28 @@ test "every honest node catches a changed entry, and readers keep the original" 
   }
 }
 
+test "a node reports the first conflict that it's shown, though longer ones follow" (seed: Int) {
+  outcome = run(Scenario { ..calm(), conduct: :rewrite, entries: 9, seed })
+  expect outcome.proofs.size == 5 + 2
+  for _, conflict in outcome.proofs { expect conflict.second.length == 5 }
+}
+
+test "the proofs are each node's first in the trace, in that order" (draw: Draw) {
+  outcome = run(Scenario { ..draw.scenario(), is_traced: true })
+  var firsts = List<(Node, Conflict)>()
+  for event in outcome.events {
+    (node, conflict) = match event.happening {
+      :answered(witness, :refused(:conflicting(found))) => (Node.witness(witness), found)
+      :judged(reader, :refused(:conflicting(found))) => (Node.reader(reader), found)
+      else => continue
+    }
+
+    if firsts.all(first => first.0 != node) { firsts.push((node, conflict)) }
+  }
+
+  expect outcome.proofs.map((node, conflict) => (node, conflict)) == firsts
+}
+
 test "dropping the last entry leaves no proof, but no reader goes back" (seed: Int) {
   outcome = run(Scenario { ..calm(), conduct: :remove, target: 6, seed })
   expect outcome.proofs.is_empty()
