@@ -15,6 +15,13 @@ pub fn find_disagreement(held: [Checkpoint]) -> Disagreement? {
     }
   }
 
+  // It's the first one: all that come before `second` agree.
+  claim if result is some(found) {
+    every a in held[..found.second] {
+      every b in held[..found.second] { agree(a, b) }
+    }
+  }
+
   // Whatever agrees with the longest so far also agrees with all of the others.
   var longest = 0
   for index, checkpoint in held {
@@ -50,6 +57,19 @@ pub fn find_split(nodes: Nodes) -> Split? {
       and split.signed_both.count(is_blamed => is_blamed) > nodes.policy.tolerated
       and every index, member in nodes.witnesses {
         if split.signed_both[index] { member is :dishonest }
+      }
+  }
+
+  // The readers who are named hold the two checkpoints, and those who are blamed signed both.
+  claim if result is some(Split { readers, signed_both }) {
+    readers.first < readers.second < nodes.readers.size
+      and readers.conflict.first == nodes.readers[readers.first].latest()
+      and readers.conflict.second == nodes.readers[readers.second].latest()
+      and every index, is_blamed in signed_both {
+        if is_blamed {
+          nodes.signatures.has_signed(index, readers.conflict.first)
+            and nodes.signatures.has_signed(index, readers.conflict.second)
+        }
       }
   }
 

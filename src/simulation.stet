@@ -107,16 +107,45 @@ pub fn run(scenario: Scenario) -> Outcome {
 
 // Dishonest witnesses take no part, since they'd keep back whatever told against the publisher.
 fn compare_nodes(nodes: Nodes) -> Comparison? {
+  // The nodes that are named hold the two checkpoints.
+  claim if result is some(Comparison { first, second, conflict }) {
+    held_by(nodes, first) == conflict.first and held_by(nodes, second) == conflict.second
+  }
+
+  // No conflict is missed.
+  claim if result is none {
+    every first: Node {
+      every second: Node {
+        if held_by(nodes, first) is some(a) and held_by(nodes, second) is some(b) { agree(a, b) }
+      }
+    }
+  }
+
   var holders = List<Node>(), held = List<Checkpoint>()
   for index, reader in nodes.readers {
+    invariant holders.size == held.size
+    invariant every at, holder in holders { held_by(nodes, holder) == held[at] }
+    invariant every earlier in 0..index { held.has(nodes.readers[earlier].latest()) }
+
     holders.push(:reader(index))
     held.push(reader.latest())
   }
 
   for index, member in nodes.witnesses {
+    invariant holders.size == held.size
+    invariant every at, holder in holders { held_by(nodes, holder) == held[at] }
+    invariant every reader in nodes.readers { held.has(reader.latest()) }
+    invariant every earlier in 0..index {
+      if nodes.witnesses[earlier] is :honest(it) { held.has(it.latest) }
+    }
+
     :honest(witness) = member else continue
     holders.push(:witness(index))
     held.push(witness.latest)
+  }
+
+  prove every node: Node {
+    if held_by(nodes, node) is some(latest) { held.has(latest) }
   }
 
   found = try find_disagreement(held)

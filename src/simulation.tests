@@ -1,4 +1,4 @@
-import ./helpers { Draw, calm }
+import ./helpers { Draw, calm, publish, spelled }
 import ./policy { Policy }
 import ./scenario { Conduct }
 import ./submissions { submission }
@@ -154,6 +154,20 @@ test "the proofs are each node's first in the trace, in that order" (draw: Draw)
   }
 
   expect outcome.proofs.map((node, conflict) => (node, conflict)) == firsts
+}
+
+test "the comparison takes in each reader and then each honest witness" {
+  var nodes = Nodes(Policy(4, 1, 3), corrupt: 1, readers: 2)
+  expect nodes.offer(3, spelled("x")) is :endorsed(_)
+  expect publish(edit nodes, "a", [0, 1, 2], reader: 0) is :accepted
+  expect nodes.offer(1, spelled("ab")) is :endorsed(_)
+  expect compare_nodes(nodes) is none
+
+  expect nodes.offer(2, spelled("ax")) is :endorsed(_)
+  expect compare_nodes(nodes) is some(Comparison { first: :witness(1), second: :witness(2), .. })
+
+  expect publish(edit nodes, "ax", [0, 2, 3], reader: 1) is :accepted
+  expect compare_nodes(nodes) is some(Comparison { first: :reader(1), second: :witness(1), .. })
 }
 
 test "dropping the last entry leaves no proof, but no reader goes back" (seed: Int) {
