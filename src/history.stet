@@ -4,10 +4,11 @@ import ./reader { Certificate }
 import ./signatures { Endorsement }
 
 pub type History {
-  register: Frozen<List<Text>>,
+  pub readonly register: Frozen<List<Text>>,
   collected: Map<Size, Map<Int, Endorsement>> = Map(),  // By length, and then by witness.
   pub readonly best: Certificate? = none,               // The longest with enough endorsements.
 }
+  claim if @best is some(best) { best.checkpoint.entries().is_prefix_of(@register.value) }
 
 pub fn History.new(take entries: List<Text>) -> History { History { register: Frozen.of(entries) } }
 
@@ -27,6 +28,8 @@ pub fn History.has_heard_from(self, witness: Int, length: Size) -> Bool {
 
 // Returns true if this gives it a new best certificate.
 pub fn History.collect(edit self, length: Size, endorsement: Endorsement, threshold: Size) -> Bool {
+  claim @register == old @register
+
   edit by_witness = @collected.get_or_insert(length, Map())
   by_witness[endorsement.witness] = endorsement
   if by_witness.size < threshold { return false }

@@ -20,12 +20,24 @@ pub type Network<M> {
 }
 
 pub fn Network.new<M>(seed: Int, loss: Percent) -> Network<M> {
+  claim result.messages().is_empty()
+
   Network { rng: random.new(seed), loss, in_flight: Heap<Packet<M>>() }
+}
+
+// Those that are on their way.
+pub spec fn Network.messages(self) -> [M] { @in_flight.items().map(packet => packet.message) }
+
+pub spec fn Network.carries(self, message: M) -> Bool {
+  any carried in @messages() { identical(carried, message) }
 }
 
 // The message is held up for as many as `max_lag` more ticks. Returns false if it's lost.
 pub fn Network.send(edit self, take message: M, max_lag: Int) -> Bool {
   require max_lag >= 0
+  claim every carried in @messages() {
+    identical(carried, old message) or (old self).carries(carried)
+  }
 
   @sent += 1
   if @rng.below(100) < @loss {
@@ -40,6 +52,10 @@ pub fn Network.send(edit self, take message: M, max_lag: Int) -> Bool {
 
 // Waits for the next message, however long that takes. Returns none if there are no more.
 pub fn Network.receive(edit self) -> M? {
+  // The network makes nothing up.
+  claim if result is some(message) { (old self).carries(message) }
+  claim every carried in @messages() { (old self).carries(carried) }
+
   packet = try @in_flight.pop((a, b) => is_earlier(a, b))
   @now = packet.due
   take packet.message
@@ -48,6 +64,8 @@ pub fn Network.receive(edit self) -> M? {
 // Waits for the next message, or returns none when the deadline comes.
 pub fn Network.receive_by(edit self, deadline: Int) -> M? {
   require deadline >= @now
+  claim if result is some(message) { (old self).carries(message) }
+  claim every carried in @messages() { (old self).carries(carried) }
 
   if @in_flight.peek() is some(packet) and packet.due <= deadline { return @receive() }
   @now = deadline

@@ -59,7 +59,13 @@ pub fn Nodes.new(policy: Policy, corrupt: Size, readers: Size) -> Nodes {
     (member is :dishonest) == (index >= policy.witnesses - corrupt)
   }
 
+  // Nobody holds anything yet.
+  claim every member in result.witnesses {
+    if member is :honest(witness) { witness.latest.length == 0 }
+  }
+
   claim result.readers.size == readers
+    and every reader in result.readers { reader.accepted.is_empty() }
 
   honest = List.filled(policy.witnesses - corrupt, Member.honest(Witness()))
   Nodes {

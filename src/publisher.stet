@@ -7,7 +7,7 @@ import ./message { Message }
 import ./reader { Certificate }
 import ./scenario { Scenario }
 import ./signatures { Endorsement }
-import ./submissions { falsified, submission }
+import ./submissions { falsified, is_true, submission }
 
 // An entry is on show for this many rounds before it's rewritten or removed.
 const rounds_before_tampering = 2
@@ -15,14 +15,22 @@ const rounds_before_tampering = 2
 type Version = original | altered
 
 pub type Publisher {
-  scenario: Scenario,
+  pub readonly scenario: Scenario,
   original: History,
   altered: History,
   round: Size = 0,
   last_heard: Map<Int, Endorsement> = Map(),  // By witness.
 }
+  claim every index, entry in @original.register.value { entry == submission(index) }
+  claim if @scenario.conduct is :honest { @altered.register.value == @original.register.value }
+
+pub spec fn are_true(messages: [Message]) -> Bool {
+  every message in messages { is_true(message.checkpoint()) }
+}
 
 pub fn Publisher.new(scenario: Scenario) -> Publisher {
+  claim result.scenario == scenario
+
   original = List.filled_by(scenario.entries, index => submission(index))
   var altered = copy original
   index = scenario.target - 1
@@ -37,6 +45,9 @@ pub fn Publisher.new(scenario: Scenario) -> Publisher {
 
 // Each round also repeats whatever may have been lost.
 pub fn Publisher.start_round(edit self) -> List<Message> {
+  claim @scenario == old @scenario
+  claim if @scenario.conduct is :honest { are_true(result) }
+
   @round += 1
   @requests(:original)
     + @requests(:altered)
@@ -50,6 +61,9 @@ pub fn Publisher.receive(
   endorsement: Endorsement,
   checkpoint: Checkpoint,
 ) -> List<Message> {
+  claim @scenario == old @scenario
+  claim if @scenario.conduct is :honest { are_true(result) }
+
   @last_heard[endorsement.witness] = endorsement
   version: Version = if @is_altered(checkpoint) { :altered } else { :original }
   threshold = @scenario.policy.threshold

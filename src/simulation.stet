@@ -1,4 +1,6 @@
 // Carries messages between the publisher and the other nodes, round by round.
+part proofs/honesty
+
 import ./audit { Split, find_disagreement, find_split }
 import ./checkpoint { Checkpoint, Conflict, Objection, agree }
 import ./message { Message }
@@ -7,6 +9,7 @@ import ./nodes { Answer, Nodes }
 import ./publisher { Publisher }
 import ./reader { Verdict }
 import ./scenario { Scenario }
+import ./submissions { is_true, true_checkpoints_agree }
 
 const ticks_per_round = 10  // Enough for a request and its reply, unless the witness lags.
 
@@ -66,6 +69,19 @@ type Simulation {
   events: List<Event> = [],
 }
   claim @nodes.policy == @scenario.policy and @nodes.dishonest_count() == @scenario.corrupt
+  claim @publisher.scenario == @scenario
+  claim if @scenario.conduct is :honest { @is_untainted() }
+
+fn Simulation.new(scenario: Scenario) -> Simulation {
+  claim result.scenario == scenario
+
+  Simulation {
+    scenario,
+    nodes: Nodes(scenario.policy, scenario.corrupt, scenario.readers),
+    publisher: Publisher(scenario),
+    network: Network.new<Message>(scenario.seed, scenario.loss),
+  }
+}
 
 pub fn run(scenario: Scenario) -> Outcome {
   // Within the stated number of dishonest witnesses, all that readers accept is one history.
@@ -76,29 +92,40 @@ pub fn run(scenario: Scenario) -> Outcome {
     }
   }
 
-  var simulation = Simulation {
-    scenario,
-    nodes: Nodes(scenario.policy, scenario.corrupt, scenario.readers),
-    publisher: Publisher(scenario),
-    network: Network.new<Message>(scenario.seed, scenario.loss),
+  // The scenario's own policy was in force, and the findings are about the nodes as they ended.
+  claim result.nodes.policy == scenario.policy
+    and result.nodes.dishonest_count() == scenario.corrupt
+  claim result.comparison == compare_nodes(result.nodes)
+    and result.split == find_split(result.nodes)
+
+  // An honest publisher is never accused, however many witnesses are dishonest, and readers accept
+  // only the submissions that were really made.
+  claim if scenario.conduct is :honest {
+    result.proofs.is_empty()
+      and result.comparison is none
+      and result.split is none
+      and every reader in result.nodes.readers {
+        every acceptance in reader.accepted { is_true(acceptance.checkpoint) }
+      }
   }
 
+  var simulation = Simulation(scenario)
   for round in 1..=scenario.entries + closing_rounds {
     invariant simulation.scenario == scenario
 
-    for message in simulation.publisher.start_round() { simulation.send(message) }
-    while simulation.network.receive_by(round * ticks_per_round) is some(message) {
-      simulation.deliver(message)
-    }
+    simulation.play_round(round)
   }
 
-  while simulation.network.receive() is some(message) { simulation.deliver(message) }
+  simulation.deliver_the_rest()
 
+  comparison = compare_nodes(simulation.nodes)
+  split = find_split(simulation.nodes)
+  proof the_end_accuses_nobody(simulation.nodes, comparison, split)
   Outcome {
     nodes: simulation.nodes,
     proofs: simulation.proofs,
-    comparison: compare_nodes(simulation.nodes),
-    split: find_split(simulation.nodes),
+    comparison,
+    split,
     events: simulation.events,
     sent: simulation.network.sent,
     lost: simulation.network.lost,
@@ -156,7 +183,22 @@ fn compare_nodes(nodes: Nodes) -> Comparison? {
   }
 }
 
+fn Simulation.play_round(edit self, round: Int) {
+  claim @scenario == old @scenario
+
+  for message in @publisher.start_round() { @send(message) }
+  while @network.receive_by(round * ticks_per_round) is some(message) { @deliver(message) }
+}
+
+fn Simulation.deliver_the_rest(edit self) {
+  claim @scenario == old @scenario
+
+  while @network.receive() is some(message) { @deliver(message) }
+}
+
 fn Simulation.send(edit self, message: Message) {
+  proved require if @scenario.conduct is :honest { is_true(message.checkpoint()) }
+
   is_late = message is :request(witness, _) and witness < @scenario.lagging
   if @network.send(message, if is_late { @scenario.lag * ticks_per_round } else { 0 }) { return }
 
@@ -168,6 +210,8 @@ fn Simulation.send(edit self, message: Message) {
 }
 
 fn Simulation.deliver(edit self, message: Message) {
+  proved require if @scenario.conduct is :honest { is_true(message.checkpoint()) }
+
   // A node keeps the first conflict that it's shown, and no other proof comes or goes.
   claim every node: Node {
     if is_addressed_to(message, node)
@@ -203,6 +247,8 @@ fn Simulation.deliver(edit self, message: Message) {
 }
 
 fn Simulation.keep_proof(edit self, node: Node, objection: Objection) {
+  proved require if @scenario.conduct is :honest { objection is not :conflicting(_) }
+
   if objection is :conflicting(conflict) and not @proofs.has(node) { @proofs[node] = conflict }
 }
 
