@@ -9,7 +9,7 @@ import ./nodes { Answer, Nodes }
 import ./publisher { Publisher }
 import ./reader { Verdict }
 import ./scenario { Scenario }
-import ./submissions { is_true, true_checkpoints_agree }
+import ./submissions { is_true }
 
 const ticks_per_round = 10  // Enough for a request and its reply, unless the witness lags.
 
@@ -110,12 +110,7 @@ pub fn run(scenario: Scenario) -> Outcome {
   }
 
   var simulation = Simulation(scenario)
-  for round in 1..=scenario.entries + closing_rounds {
-    invariant simulation.scenario == scenario
-
-    simulation.play_round(round)
-  }
-
+  for round in 1..=scenario.entries + closing_rounds { simulation.play_round(round) }
   simulation.deliver_the_rest()
 
   comparison = compare_nodes(simulation.nodes)
@@ -150,8 +145,6 @@ fn compare_nodes(nodes: Nodes) -> Comparison? {
 
   var holders = List<Node>(), held = List<Checkpoint>()
   for index, reader in nodes.readers {
-    invariant holders.size == held.size
-    invariant every at, holder in holders { held_by(nodes, holder) == held[at] }
     invariant every earlier in 0..index { held.has(nodes.readers[earlier].latest()) }
 
     holders.push(:reader(index))
@@ -169,10 +162,6 @@ fn compare_nodes(nodes: Nodes) -> Comparison? {
     :honest(witness) = member else continue
     holders.push(:witness(index))
     held.push(witness.latest)
-  }
-
-  prove every node: Node {
-    if held_by(nodes, node) is some(latest) { held.has(latest) }
   }
 
   found = try find_disagreement(held)

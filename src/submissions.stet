@@ -1,5 +1,5 @@
 // Made-up public submissions, to fill the register.
-import ./checkpoint { Checkpoint, agree }
+import ./checkpoint { Checkpoint }
 
 const places: List<Text> = ["Ashford", "Birch Vale", "Cold Harbour", "Dunmore", "Elm Park"]
 const districts: List<Text> = ["North", "South", "Central"]
@@ -10,11 +10,6 @@ pub fn submission(index: Size) -> Text { worded(index, "Keep", "in") }
 // It has the submissions as they were made, in order, with none changed or skipped.
 pub spec fn is_true(checkpoint: Checkpoint) -> Bool {
   every index, entry in checkpoint.entries() { entry == submission(index) }
-}
-
-pub proof fn true_checkpoints_agree(a: Checkpoint, b: Checkpoint) {
-  require is_true(a), is_true(b)
-  claim agree(a, b)
 }
 
 // The same submission, made to ask for the opposite.

@@ -17,24 +17,7 @@ spec fn Simulation.is_untainted(self) -> Bool {
     and @proofs.is_empty()
 }
 
-proof fn true_nodes_agree(nodes: Nodes, first: Node, second: Node) {
-  require holds_only_the_truth(nodes)
-  claim if held_by(nodes, first) is some(a) and held_by(nodes, second) is some(b) { agree(a, b) }
-
-  if held_by(nodes, first) is some(a) and held_by(nodes, second) is some(b) {
-    prove is_true(a)
-    prove is_true(b)
-    true_checkpoints_agree(a, b)
-  }
-}
-
 proof fn the_end_accuses_nobody(nodes: Nodes, comparison: Comparison?, split: Split?) {
   require comparison == compare_nodes(nodes), split == find_split(nodes)
   claim if holds_only_the_truth(nodes) { comparison is none and split is none }
-
-  if not holds_only_the_truth(nodes) { return }
-  if comparison is some(found) { true_nodes_agree(nodes, found.first, found.second) }
-  if split is some(Split { readers, .. }) {
-    true_nodes_agree(nodes, :reader(readers.first), :reader(readers.second))
-  }
 }

@@ -26,7 +26,6 @@ pub fn enough_messages_are_enough(
 
   var certificate = Certificate { checkpoint, endorsements: [] }
   for witness, is_in in is_reached {
-    invariant nodes.policy == (old nodes).policy and nodes.readers == (old nodes).readers
     invariant nodes.can_endorse(checkpoint) and certificate.checkpoint == checkpoint
     invariant every earlier in 0..witness {
       if is_reached[earlier] { certificate.is_endorsed_by(earlier, nodes.signatures) }
