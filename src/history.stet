@@ -29,6 +29,19 @@ pub fn History.has_heard_from(self, witness: Int, length: Size) -> Bool {
 // Returns true if this gives it a new best certificate.
 pub fn History.collect(edit self, length: Size, endorsement: Endorsement, threshold: Size) -> Bool {
   claim @register == old @register
+  claim @has_heard_from(endorsement.witness, length)
+
+  // The best is replaced exactly when a longer checkpoint has enough, so a late reply can't undo
+  // it.
+  spec is_longer = if (old @best) is some(best) { length > best.checkpoint.length }
+  claim result == (is_longer and @endorsements(length).size >= threshold)
+  claim if result {
+    @best is some(best)
+      and best.checkpoint.length == length
+      and best.endorsements == @endorsements(length)
+  } else {
+    @best == old @best
+  }
 
   edit by_witness = @collected.get_or_insert(length, Map())
   by_witness[endorsement.witness] = endorsement

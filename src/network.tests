@@ -31,3 +31,11 @@ test "a message waits for its time" {
   expect network.receive_by(max_latency) == 7
   expect network.receive_by(50) is none and network.now == 50
 }
+
+test "messages that are due together arrive in the order in which they were sent" (seed: Int) {
+  var network = Network.new<Int>(seed, 0), arrived = List<(Int, Int)>()
+  for number in 0..20 { _ = network.send(number, 0) }
+  while network.receive() is some(number) { arrived.push((network.now, number)) }
+
+  expect arrived.size == 20 and arrived == arrived.sorted()
+}

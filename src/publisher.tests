@@ -119,3 +119,37 @@ test "a bluff has repeated, borrowed and made-up endorsements" {
   expect made_up.has_all(Set.of([2, 3, 4]))
   expect scene.nodes.show(1, bluff) is :too_few(4)
 }
+
+// Has these witnesses answer the round's requests, and returns what the publisher announces.
+fn Scene.answer(edit self, requests: [Message], witnesses: [Size]) -> List<Message> {
+  var announcements = List<Message>()
+  for message in requests {
+    if message is :request(witness, checkpoint) and witnesses.has(witness) {
+      :endorsed(endorsement) = @nodes.offer(witness, checkpoint) else panic("it was refused")
+      announcements.append(@publisher.receive(endorsement, checkpoint))
+    }
+  }
+
+  announcements
+}
+
+test "a late reply doesn't put an older certificate in place of the best" {
+  var scene = Scene(:honest)
+  first = scene.publisher.start_round()
+  second = scene.publisher.start_round()
+  expect scene.answer(first, [0, 1, 2, 3]).is_empty()
+  expect shown(scene.answer(second, [0, 1, 2, 3, 4])) == List.filled(4, "12")
+  expect scene.answer(first, [5]).is_empty()
+  expect shown(scene.publisher.start_round()) == List.filled(4, "12")
+}
+
+test "a deceived reader is still shown what came before the target" {
+  var scene = Scene(:split)
+  expect shown(scene.play(3)) == ["12", "12 12x", "12", "12 12x"]
+}
+
+test "the publisher stops bluffing once it has enough real endorsements" {
+  scenario = Scenario { ..calm(), conduct: :split, corrupt: 3, readers: 4 }
+  var scene = Scene { publisher: Publisher(scenario), nodes: Nodes(scenario.policy, 3, 4) }
+  expect shown(scene.play(7)) == ["123456", "12x456", "123456", "12x456"]
+}

@@ -1,6 +1,8 @@
 import ./helpers { Draw, calm, publish, spelled }
 import ./policy { Policy }
+import ./reader { Certificate }
 import ./scenario { Conduct }
+import ./signatures { Endorsement }
 import ./submissions { submission }
 
 fn Outcome.lengths_accepted(self, reader: Size) -> List<Size> {
@@ -69,6 +71,16 @@ test "requests, replies and announcements are all lost at the given rate" {
   announcements = happenings.count(happening => happening is :lost_on_the_way(:reader(_)))
   expect requests > 0 and replies > 0 and announcements > 0
   expect requests + replies + announcements == outcome.lost
+}
+
+test "the trace names the node whose message was lost" {
+  var simulation = Simulation(Scenario { ..calm(), loss: 100, is_traced: true })
+  checkpoint = spelled("ab")
+  simulation.send(:request(3, checkpoint))
+  simulation.send(:reply(Endorsement { witness: 4, serial: 0 }, checkpoint))
+  simulation.send(:announcement(1, Certificate { checkpoint, endorsements: [] }))
+  expect simulation.events.map(event => event.happening)
+    == [:lost_on_the_way(:witness(3)), :reply_lost(4), :lost_on_the_way(:reader(1))]
 }
 
 test "the publisher keeps asking for ten rounds after its last entry" {
