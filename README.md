@@ -39,22 +39,54 @@ These hold for any number of nodes, whatever the publisher sends and whatever th
 
 - Within the stated number of dishonest witnesses, any two checkpoints that readers ever accept are
   equal, or one extends the other (`readers_agree` in src/nodes.stet).
-- A threshold is allowed exactly when it's above `(n + f) / 2` and no more than `n`.
-- An honest witness endorses a checkpoint exactly when it equals or extends the last that it endorsed.
-- A reader accepts a checkpoint exactly when it adds to the one that the reader holds, and comes with
-  valid endorsements from enough different witnesses. Those witnesses really signed it.
+- A threshold is allowed exactly when it's above `(n + f) / 2` and no more than `n`. Once the
+  options have been read, the scenario has the threshold that was asked for, or else the lowest
+  that's safe, and a run uses its scenario's.
+- An honest witness endorses a checkpoint exactly when it equals or extends the last that it
+  endorsed.
+- A reader accepts a checkpoint exactly when it adds to the one that the reader holds, and comes
+  with valid endorsements from enough different witnesses. Those witnesses really signed it. When a
+  reader refuses, the reason is true.
+- A real endorsement stays valid, whatever is signed after it.
+- If a checkpoint reaches enough witnesses, no honest witness is past it or on another history, and
+  their endorsements reach a reader whose checkpoint it adds to, that reader accepts it
+  (src/proofs/progress.stet). That the simulated publisher brings this about is only tested.
 - Every conflict has two checkpoints that really differ, and names the first entry where they do.
-- If readers did accept conflicting histories, the final comparison finds that, and every witness
-  that it blames is dishonest.
+- When a message shows a reader or an honest witness its first conflict, that's kept as its proof,
+  and no later message replaces it.
+- The comparison at the end finds a conflict exactly when two readers or honest witnesses hold
+  conflicting checkpoints, and names two that do.
+- If readers did accept conflicting histories, that's found, and two such readers are named. Every
+  witness that's blamed signed both checkpoints, and is dishonest.
+
+This holds for every run with an honest publisher, whatever the loss, the lag and the number of
+dishonest witnesses:
+
+- Nobody ends up with a proof against that publisher, and readers accept only the true submissions,
+  in order (`run` in src/simulation.stet).
+
+The proofs begin after the command line has been read, and stop before the results are put into
+words. They're about runs that finish, so they don't rule out a panic or running out of memory.
+
+## What's checked at run time
+
+A run would panic if a message were addressed to a node that doesn't exist, a checkpoint were longer
+than its register, a number overflowed, or a split named a reader who had accepted nothing. No
+options are known to cause any of those.
 
 ## What's only tested
 
+- The printed report and trace. Their lines are compared with examples, and the reports of generated
+  runs are read back and compared with what the nodes hold and what the witnesses signed.
+- The reading of options, that those about lag, loss, the seed, the readers and the publisher reach
+  the run, and the exit codes.
 - That each lower threshold really can be beaten: by a search for up to 12 witnesses, and by playing
   the attack for up to 8.
-- That an honest publisher's register gets accepted despite lag and loss, and that no proof is found
-  against that publisher.
-- That the proofs which nodes come across are all collected.
-- The publisher's tricks, the network, the reading of options and the printed report.
+- That an honest publisher's whole register gets accepted despite lag and loss.
+- That the simulation plays what it says: who lags and by how much, the rate of loss, the seed, what
+  a dishonest publisher sends to whom, and its repeated, borrowed and made-up endorsements.
+- That a run's results include every proof that was kept, and that the comparison at the end goes
+  through the readers before the witnesses.
 
 The rules are in src/witness.stet, src/reader.stet and src/policy.stet. Histories are compared entry
 by entry, so a run's time grows with the square of `--entries`: 10,000 take about 3 seconds.
