@@ -64,6 +64,14 @@ test "a split is exposed, and fails within the stated number" with scenarios {
   })
 }
 
+test "the heading doesn't tell of a split that has nobody to deceive" with scenarios {
+  with_tool(() => {
+    printed = run_command("--witnesses 2 --dishonest 0 --readers 1 --trace").stdout
+    expect not printed.contains("altered")
+    expect printed.lines()[1] == "Publisher: honest, since a split would have nobody to deceive"
+  })
+}
+
 test "beyond the stated number, it names the entry and the witnesses" with scenarios {
   expected = """
     READERS 1 AND 2 ACCEPTED CONFLICTING HISTORIES
