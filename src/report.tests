@@ -39,6 +39,25 @@ test conduct_line {
   :split   => "Publisher: shows different nodes two versions of entry 4"
 }
 
+// Whether anything happens that wouldn't with an honest publisher.
+fn differs_from_honest(scenario: Scenario) -> Bool {
+  played = Scenario { ..scenario, is_traced: true }
+  simulation.run(played).events != simulation.run(Scenario { ..played, conduct: :honest }).events
+}
+
+test "the heading calls the publisher honest exactly when it acts as an honest one does" {
+  base = Scenario { ..calm(), conduct: each(Conduct.all), readers: each(1, 2), target: each(1, 6) }
+  for witnesses in 1..=4 {
+    for threshold in witnesses / 2 + 1..=witnesses {
+      for corrupt in 0..=witnesses {
+        scenario = Scenario { ..base, policy: Policy(witnesses, 0, threshold), corrupt }
+        expect heading_lines(scenario)[1].starts_with("Publisher: honest")
+          == not differs_from_honest(scenario)
+      }
+    }
+  }
+}
+
 fn traced(happening: Happening) -> Text {
   describe_event(Event { round: 9, length: 7, is_altered: false, happening })
 }
