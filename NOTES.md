@@ -31,5 +31,6 @@
   the last. With heavy loss, readers may end up without the whole register.
 - `rewrite` and `remove` tamper two rounds after the target is published. `split` does so at once,
   and deceives the even-numbered readers, and every honest witness that the original can spare.
+  If it has nobody to show the altered register to, the report calls the publisher honest.
 - SPEC.md sets no limit on witnesses, readers or entries. A run that outgrows memory says so, and
   exits with 102.

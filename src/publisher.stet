@@ -97,6 +97,13 @@ fn Publisher.has_tampered(self) -> Bool {
   }
 }
 
+// A split's altered version is only for every second reader, the dishonest witnesses, and the
+// honest ones that the threshold can spare.
+pub fn split_has_audience(scenario: Scenario) -> Bool {
+  policy = scenario.policy
+  scenario.readers > 1 or scenario.corrupt > 0 or policy.threshold < policy.witnesses
+}
+
 // In a split, every second reader is deceived.
 fn Publisher.version_for_reader(self, reader: Size) -> Version {
   is_spared = @scenario.conduct is :split and reader % 2 == 0

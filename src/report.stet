@@ -1,6 +1,7 @@
 // Puts a run into words. Witnesses, readers and entries are numbered from 1 here.
 import ./audit { Split }
 import ./checkpoint { Conflict, Objection }
+import ./publisher { split_has_audience }
 import ./reader { Reader }
 import ./scenario { Scenario }
 import ./simulation { Comparison, Event, Node, Outcome }
@@ -20,6 +21,8 @@ fn describe_conduct(scenario: Scenario) -> Text {
     :honest => "honest"
     :rewrite => "publishes entry {scenario.target}, and then rewrites it"
     :remove => "publishes entry {scenario.target}, and then removes it"
+    :split if not split_has_audience(scenario) =>
+      "honest, since a split would have nobody to deceive"
     :split => "shows different nodes two versions of entry {scenario.target}"
   }
 }
