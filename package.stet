@@ -4,4 +4,6 @@ stet 55 sha384:26ddffcae810c9e652173bd82c143449b901fbec22662ef3d37be99e9c436ea6b
 limits src/main.stet
   // No witness or reader can sign as the publisher, and only a witness's own answer signs for it.
   only src/history may use src/checkpoint.Checkpoint.sign
+  only src/publisher may use src/history.stet
+  only src/simulation may use src/publisher.Publisher.new
   only src/nodes may use src/signatures.Signatures.sign
