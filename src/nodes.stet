@@ -5,7 +5,7 @@ part proofs/agreement, proofs/progress
 import ./checkpoint { Checkpoint, Objection, agree, extends }
 import ./policy { Policy }
 import ./reader { Acceptance, Certificate, Reader, Verdict, is_endorsed }
-import ./signatures { Endorsement, Signatures }
+import ./signatures { Endorsement, Record, Signatures }
 import ./witness { Witness }
 
 // A dishonest witness signs whatever it's offered. One that keeps silent is the same as one whose
@@ -28,6 +28,13 @@ pub type Nodes {
 
   claim every reader in @readers {
     every acceptance in reader.accepted { is_endorsed(acceptance, @policy, @signatures) }
+  }
+
+  // Nothing that's accepted or signed is forgotten, so `readers_agree` covers the whole past.
+  claim every method {
+    @readers.size == (old @readers).size
+      and (every at, reader in old @readers { reader.accepted.is_prefix_of(@readers[at].accepted) })
+      and @signatures.upholds(old @signatures)
   }
 
 pub spec fn stands_by(member: Member, checkpoint: Checkpoint) -> Bool {
@@ -86,13 +93,14 @@ pub fn Nodes.offer(edit self, index: Size, checkpoint: Checkpoint) -> Answer {
     :dishonest => true
   }
 
+  // Only this witness signs, and only what it says that it endorsed.
   claim if result is :endorsed(endorsement) {
-    endorsement.witness == index and @signatures.verify(endorsement, checkpoint)
+    endorsement.witness == index
+      and @signatures.verify(endorsement, checkpoint)
+      and @signatures.records == (old @signatures).records + [Record { witness: index, checkpoint }]
   } else {
     @signatures == old @signatures
   }
-
-  claim @signatures.upholds(old @signatures)
 
   // Only this witness changes, and only by moving on to what it endorsed.
   claim every at, member in old @witnesses {
@@ -140,9 +148,7 @@ pub fn Nodes.show(edit self, index: Size, certificate: Certificate) -> Verdict {
     if at != index or result is not :accepted { @readers[at] == reader }
   }
 
-  // The record of what was accepted is complete, so `readers_agree` covers the whole past.
-  claim @readers.size == (old @readers).size
-  claim every at, reader in old @readers { reader.accepted.is_prefix_of(@readers[at].accepted) }
+  // What's accepted is recorded.
   claim if result is :accepted { @readers[index].latest() == certificate.checkpoint }
 
   @readers[index].consider(certificate, @policy, @signatures)
