@@ -126,6 +126,13 @@ test "resending makes up for lost messages" {
   }
 }
 
+test "the whole register is accepted with lag and loss together, if the lag is short" {
+  for seed in 0..100 {
+    outcome = run(Scenario { ..calm(), lagging: 7, lag: 5, loss: 10, seed })
+    for reader in 0..2 { expect outcome.lengths_accepted(reader).last() == 6 }
+  }
+}
+
 test "nothing is accepted if every message is lost" {
   outcome = run(Scenario { ..calm(), loss: 100 })
   expect outcome.lost == outcome.sent and outcome.lengths_accepted(each(0, 1)).is_empty()
