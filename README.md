@@ -52,12 +52,15 @@ These hold for any number of nodes, whatever the publisher sends and whatever th
   their endorsements reach a reader whose checkpoint it adds to, that reader accepts it
   (src/proofs/progress.stet). That the simulated publisher brings this about is only tested.
 - Every conflict has two checkpoints that really differ, and names the first entry where they do.
-- When a message shows a reader or an honest witness its first conflict, that's kept as its proof,
-  and no later message replaces it.
+- The first time that a reader or an honest witness is shown a checkpoint that conflicts with the
+  one that it holds, it keeps the two as its proof, and no later message replaces them.
 - The comparison at the end finds a conflict exactly when two readers or honest witnesses hold
   conflicting checkpoints, and names two that do.
 - If readers did accept conflicting histories, that's found, and two such readers are named. Every
   witness that's blamed signed both checkpoints, and is dishonest.
+
+A node holds only what it has accepted or endorsed. So a publisher that cheats and fails can go
+uncaught, and "Nobody holds proof" doesn't mean that it was honest. NOTES.md has examples.
 
 This holds for every run with an honest publisher, whatever the loss, the lag and the number of
 dishonest witnesses:
@@ -81,12 +84,14 @@ options are known to cause any of those.
 - The reading of options, that those about lag, loss, the seed, the readers and the publisher reach
   the run, and the exit codes.
 - That each lower threshold really can be beaten: by a search for up to 12 witnesses, and by playing
-  the attack for up to 8.
-- That an honest publisher's whole register gets accepted despite lag and loss.
+  the attack on those above half, for up to 8.
+- That an honest publisher's whole register gets accepted despite any lag with no loss, or a short
+  lag with light loss. With a long lag and some loss, a reader can miss it.
 - That the simulation plays what it says: who lags and by how much, the rate of loss, the seed, what
   a dishonest publisher sends to whom, and its repeated, borrowed and made-up endorsements.
 - That a run's results include every proof that was kept, and that the comparison at the end goes
   through the readers before the witnesses.
 
 The rules are in src/witness.stet, src/reader.stet and src/policy.stet. Histories are compared entry
-by entry, so a run's time grows with the square of `--entries`: 10,000 take about 3 seconds.
+by entry, so a run's time grows with the square of `--entries`: 10,000 take about 3 seconds, and
+60,000 about 2 minutes. More witnesses or readers multiply that.
