@@ -1,23 +1,11 @@
 # Notes
 
 ## Open questions
-- **Should a threshold be refused if the dishonest witnesses could block it by keeping silent?**
-  SPEC.md refuses only those that are too low. So it's allowed, up to the number of witnesses.
-- **What should happen if more witnesses are dishonest than was stated?** SPEC.md promises nothing
-  there. The command can play it, and then reports any conflict between readers.
 - **Should a reader keep a checkpoint that it refused, as evidence?** Today it forgets one that has
   too few endorsements. So with `--threshold 7`, reader 2 is shown the altered register, reader 1
   accepts the true one, and the report says that nobody holds proof. A reader that's shown the
   altered one just before it accepts the true one keeps no proof either. If each reader kept the
   longest checkpoint that it was shown, and compared that too, both cases would be caught.
-- **Should dropping the last entry be reported?** `--publisher remove --target 6` leaves no proof,
-  because a shorter checkpoint may just be late. No reader gives the entry up, but one that missed
-  it isn't told. Catching this would take checkpoints that are numbered or dated.
-- **Should the publisher keep resending until lagging witnesses have answered?** It stops 10 rounds
-  after its last entry, so a certificate that's completed later is sent only once. With
-  `--publisher honest --lagging 3 --lag 1000 --seed 5`, reader 1 accepts nothing.
-- **How long a register must it handle?** SPEC.md gives no size, and tens of thousands of entries
-  take minutes. To be quicker, checkpoints would have to be compared without reading each entry.
 
 ## Rules that must always hold
 1. While no more witnesses are dishonest than was stated, any two checkpoints that readers accept
@@ -32,8 +20,14 @@
 7. An honest publisher's register is accepted once enough of its messages get through.
 
 ## Other rules
-- A witness endorses its latest checkpoint again if asked, and refuses a shorter one. A shorter one
-  isn't proof of anything, since it may just be late. So dropping the last entry leaves no proof.
+- A threshold that silent witnesses could block is allowed. Let K be the witnesses, less the
+  threshold, plus 1. Exactly when K is no more than the stated number of dishonest witnesses, the
+  report's second line warns that K silent witnesses would block every checkpoint. `--corrupt` has
+  no bearing on that.
+- More dishonest witnesses than was stated can be played. A split between readers exits with 1.
+- A witness endorses its latest checkpoint again if asked, and refuses a shorter one.
+- A shorter checkpoint isn't a conflict, since it may just be late. So dropping the last entry leaves
+  no proof.
 - A reader refuses a shorter or conflicting checkpoint, however many witnesses endorsed it.
 - The publisher signs each checkpoint, so one that conflicts with what a node holds is proof even
   with no endorsements.
@@ -47,5 +41,6 @@
 - `rewrite` and `remove` tamper two rounds after the target is published. `split` does so at once,
   and deceives the even-numbered readers, and every honest witness that the original can spare.
   If it has nobody to show the altered register to, the report calls the publisher honest.
-- SPEC.md sets no limit on witnesses, readers or entries. A run that's refused more memory says so,
-  and exits with 102. The system may kill it first.
+- A run of 10,000 entries takes only seconds. That's fast enough, and README.md gives the limit.
+- No number of witnesses, readers or entries is refused for its size. A run that's refused more
+  memory says so, and exits with 102. The system may kill it first.
