@@ -16,6 +16,7 @@ two groups of that size then share an honest witness, who won't endorse two hist
     tmp/main --publisher rewrite      # or remove, or honest
     tmp/main --loss 30 --seed 7 --trace
     tmp/main --threshold 4            # refused: too low for 2 dishonest witnesses of 7
+    tmp/main --threshold 6            # allowed, with a warning that 2 silent witnesses could block it
     tmp/main --corrupt 3              # one more dishonest witness than was stated
 
 `--dishonest` is the stated number, and `--corrupt` is how many really are. `--help` lists the other

@@ -12,6 +12,7 @@ fn refused(reason: Str) -> CommandResult {
 test "it prints each reader's checkpoints" with scenarios {
   expected = """
     Readers require endorsements from 3 of 3 witnesses, which is safe if no more than 1 of them lie.
+    Warning: 1 silent witness would block every checkpoint.
     Publisher: honest
     Dishonest witnesses: 3
     Lagging witnesses: none
@@ -109,6 +110,38 @@ test "a safe threshold is the one that readers require" with scenarios {
       accepted = result.stdout.lines().filter(line => line.starts_with("  length "))
       expect accepted.size == 2 * 6 and accepted.all(line => line.count(", ") == threshold)
     }
+  })
+}
+
+test "a threshold that silence could block is allowed, with a warning" with scenarios {
+  arguments = "--threshold 6 --publisher honest --entries 2 --loss 0"
+  expected = """
+    Readers require endorsements from 6 of 7 witnesses, which is safe if no more than 2 of them lie.
+    Warning: 2 silent witnesses would block every checkpoint.
+    Publisher: honest
+    Dishonest witnesses: 6, 7
+    Lagging witnesses: 1, 2
+    Messages: 53 sent, 0 lost
+
+    Reader 1 accepted 2 checkpoints
+      length 1, endorsed by 2, 3, 4, 5, 6, 7
+        1. S1: Keep Ashford in the North district
+      length 2, endorsed by 1, 3, 4, 5, 6, 7
+        2. S2: Keep Birch Vale in the South district
+
+    Reader 2 accepted 2 checkpoints
+      length 1, endorsed by 2, 3, 4, 5, 6, 7
+        1. S1: Keep Ashford in the North district
+      length 2, endorsed by 1, 3, 4, 5, 6, 7
+        2. S2: Keep Birch Vale in the South district
+
+    Nobody holds proof of conflicting histories.
+
+    All accepted checkpoints are on one history.
+
+    """
+  with_tool(() => {
+    expect run_command(arguments) == CommandResult { stdout: expected }
   })
 }
 

@@ -48,3 +48,10 @@ pub fn Policy.new(witnesses: Size, tolerated: Size, threshold: Size?) -> Policy 
   if chosen > witnesses { fail Refusal.too_high }
   Policy { witnesses, tolerated, threshold: chosen }
 }
+
+// The fewest witnesses whose silence leaves too few others to meet the threshold.
+pub fn Policy.fewest_to_block(self) -> Size {
+  claim every silent in 0..=@witnesses { (@witnesses - silent < @threshold) == (silent >= result) }
+
+  @witnesses - @threshold + 1
+}

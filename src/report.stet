@@ -10,6 +10,12 @@ pub fn describe_scenario(scenario: Scenario) -> Text {
   policy = scenario.policy
   var text = "Readers require endorsements from {policy.threshold} of {policy.witnesses} witnesses,"
   text.add(" which is safe if no more than {policy.tolerated} of them lie.\n")
+  blockers = policy.fewest_to_block()
+  if blockers <= policy.tolerated {
+    noun = if blockers == 1 { "witness" } else { "witnesses" }
+    text.add("Warning: {blockers} silent {noun} would block every checkpoint.\n")
+  }
+
   text.add("Publisher: {describe_conduct(scenario)}\n")
   text.add("Dishonest witnesses: {span(policy.witnesses - scenario.corrupt, policy.witnesses)}\n")
   text.add("Lagging witnesses: {span(0, scenario.lagging)}\n")

@@ -29,6 +29,46 @@ test "the heading gives the policy, and who misbehaves" {
     == ["Dishonest witnesses: 6, 7", "Lagging witnesses: 1"]
 }
 
+fn second_line(witnesses: Size, dishonest: Size, threshold: Size) -> Text {
+  heading_lines(Scenario { ..calm(), policy: Policy(witnesses, dishonest, threshold) })[1]
+}
+
+test second_line {
+  7, 2, 5          => "Publisher: honest"
+  7, 2, 6          => "Warning: 2 silent witnesses would block every checkpoint."
+  7, 2, 7          => "Warning: 1 silent witness would block every checkpoint."
+  7, 0, 7          => "Publisher: honest"
+  4000, 1500, 3000 => "Warning: 1001 silent witnesses would block every checkpoint."
+}
+
+// Whether a reader accepts nothing when this many witnesses don't answer.
+fn is_blocked(policy: Policy, silent: Size) -> Bool {
+  var nodes = Nodes(policy, corrupt: 0, readers: 1)
+  answering = List.filled_by(policy.witnesses - silent, index => Size(index))
+  publish(edit nodes, "a", answering, reader: 0) is not :accepted
+}
+
+test "the heading warns exactly when the stated number could block by keeping silent" {
+  for witnesses in 1..=8 {
+    for dishonest in 0..witnesses {
+      for threshold in (witnesses + dishonest) / 2 + 1..=witnesses {
+        policy = Policy(witnesses, dishonest, threshold)
+        var fewest = 0
+        while not is_blocked(policy, fewest) { fewest += 1 }
+
+        for corrupt in 0..=witnesses {
+          lines = heading_lines(Scenario { ..calm(), policy, corrupt })
+          if fewest <= dishonest {
+            expect lines.size == 5 and lines[1].starts_with("Warning: {fewest} silent ")
+          } else {
+            expect lines.size == 4 and not lines.any(line => line.contains("Warning"))
+          }
+        }
+      }
+    }
+  }
+}
+
 fn conduct_line(conduct: Conduct) -> Text {
   heading_lines(Scenario { ..calm(), conduct, target: 4 })[1]
 }
