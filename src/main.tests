@@ -113,6 +113,75 @@ test "a safe threshold is the one that readers require" with scenarios {
   })
 }
 
+test "dropping the last entry isn't a conflict" with scenarios {
+  arguments = "--witnesses 4 --dishonest 1 --publisher remove --entries 2 --target 2 --loss 0"
+  expected = """
+    Readers require endorsements from 3 of 4 witnesses, which is safe if no more than 1 of them lie.
+    Publisher: publishes entry 2, and then removes it
+    Dishonest witnesses: 4
+    Lagging witnesses: 1
+    Messages: 90 sent, 0 lost
+
+    Reader 1 accepted 2 checkpoints
+      length 1, endorsed by 2, 3, 4
+        1. S1: Keep Ashford in the North district
+      length 2, endorsed by 2, 3, 4
+        2. S2: Keep Birch Vale in the South district
+
+    Reader 2 accepted 2 checkpoints
+      length 1, endorsed by 2, 3, 4
+        1. S1: Keep Ashford in the North district
+      length 2, endorsed by 2, 3, 4
+        2. S2: Keep Birch Vale in the South district
+
+    Nobody holds proof of conflicting histories.
+
+    All accepted checkpoints are on one history.
+
+    """
+  with_tool(() => {
+    expect run_command(arguments) == CommandResult { stdout: expected }
+  })
+}
+
+test "one more dishonest witness than was stated can be played, and a split exits with 1"
+    with scenarios {
+  arguments = "--witnesses 4 --dishonest 1 --corrupt 2 --entries 2 --loss 0"
+  expected = """
+    Readers require endorsements from 3 of 4 witnesses, which is safe if no more than 1 of them lie.
+    Publisher: shows different nodes two versions of entry 1
+    Dishonest witnesses: 3, 4
+    Lagging witnesses: 1
+    Messages: 49 sent, 0 lost
+
+    Reader 1 accepted 2 checkpoints
+      length 1, endorsed by 2, 3, 4
+        1. S1: Keep Ashford in the North district
+      length 2, endorsed by 2, 3, 4
+        2. S2: Keep Birch Vale in the South district
+
+    Reader 2 accepted 1 checkpoint
+      length 2, endorsed by 1, 3, 4
+        1. S1: Move Ashford out of the North district
+        2. S2: Keep Birch Vale in the South district
+
+    Proof of conflicting histories, from comparing reader 1 with reader 2
+      The publisher signed two checkpoints that first differ at entry 1:
+        length 2 has "S1: Keep Ashford in the North district"
+        length 2 has "S1: Move Ashford out of the North district"
+
+    READERS 1 AND 2 ACCEPTED CONFLICTING HISTORIES
+      The publisher signed two checkpoints that first differ at entry 1:
+        length 2 has "S1: Keep Ashford in the North district"
+        length 2 has "S1: Move Ashford out of the North district"
+      More witnesses are dishonest than was stated. These endorsed both: 3, 4
+
+    """
+  with_tool(() => {
+    expect run_command(arguments) == CommandResult { exit_code: 1, stdout: expected }
+  })
+}
+
 test "a threshold that silence could block is allowed, with a warning" with scenarios {
   arguments = "--threshold 6 --publisher honest --entries 2 --loss 0"
   expected = """

@@ -2,9 +2,13 @@
 # Runs the built program on a long register, and with many witnesses and readers.
 set -eu
 
-"$PROGRAM" --entries 3000 --publisher honest > out
-[ "$(grep -c '^  length 3000,' out)" = 2 ]
+# These take only seconds. The time limit leaves room for a slow machine.
+timeout 60 "$PROGRAM" --entries 10000 --publisher honest > out
+[ "$(grep -c '^  length 10000,' out)" = 2 ]
 grep -qx 'Nobody holds proof of conflicting histories.' out
+
+timeout 60 "$PROGRAM" --entries 10000 > out
+grep -q 'first differ at entry 5000:' out
 
 crowd='--witnesses 1000 --dishonest 333 --readers 50 --entries 40 --loss 0'
 "$PROGRAM" $crowd > out
