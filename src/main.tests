@@ -65,6 +65,106 @@ test "a split is exposed, and fails within the stated number" with scenarios {
   })
 }
 
+test "a reader that refuses the altered register still brings it to the comparison" with scenarios {
+  arguments = "--witnesses 3 --dishonest 1 --entries 2"
+  expected = """
+    Readers require endorsements from 3 of 3 witnesses, which is safe if no more than 1 of them lie.
+    Warning: 1 silent witness would block every checkpoint.
+    Publisher: shows different nodes two versions of entry 1
+    Dishonest witnesses: 3
+    Lagging witnesses: 1
+    Messages: 39 sent, 3 lost
+
+    Reader 1 accepted 1 checkpoint
+      length 2, endorsed by 1, 2, 3
+        1. S1: Keep Ashford in the North district
+        2. S2: Keep Birch Vale in the South district
+
+    Reader 2 accepted 0 checkpoints
+
+    Proof of conflicting histories, from comparing reader 1 with reader 2
+      The publisher signed two checkpoints that first differ at entry 1:
+        length 2 has "S1: Keep Ashford in the North district"
+        length 2 has "S1: Move Ashford out of the North district"
+
+    All accepted checkpoints are on one history.
+
+    """
+  with_tool(() => {
+    expect run_command(arguments) == CommandResult { stdout: expected }
+  })
+}
+
+test "a split is exposed even if every witness is required" with scenarios {
+  expected = """
+    Readers require endorsements from 7 of 7 witnesses, which is safe if no more than 2 of them lie.
+    Warning: 1 silent witness would block every checkpoint.
+    Publisher: shows different nodes two versions of entry 3
+    Dishonest witnesses: 6, 7
+    Lagging witnesses: 1, 2
+    Messages: 121 sent, 10 lost
+
+    Reader 1 accepted 1 checkpoint
+      length 6, endorsed by 1, 2, 3, 4, 5, 6, 7
+        1. S1: Keep Ashford in the North district
+        2. S2: Keep Birch Vale in the South district
+        3. S3: Keep Cold Harbour in the Central district
+        4. S4: Keep Dunmore in the North district
+        5. S5: Keep Elm Park in the South district
+        6. S6: Keep Ashford in the Central district
+
+    Reader 2 accepted 0 checkpoints
+
+    Proof of conflicting histories, from comparing reader 1 with reader 2
+      The publisher signed two checkpoints that first differ at entry 3:
+        length 6 has "S3: Keep Cold Harbour in the Central district"
+        length 6 has "S3: Move Cold Harbour out of the Central district"
+
+    All accepted checkpoints are on one history.
+
+    """
+  with_tool(() => {
+    expect run_command("--threshold 7") == CommandResult { stdout: expected }
+  })
+}
+
+test "a reader that refuses one version and then accepts the other holds proof" with scenarios {
+  arguments = "--witnesses 1 --dishonest 0 --readers 1 --publisher rewrite --entries 1"
+    + " --lagging 1 --lag 1 --loss 60 --seed 4171"
+  expected = """
+    Readers require endorsements from 1 of 1 witnesses, which is safe if no more than 0 of them lie.
+    Publisher: publishes entry 1, and then rewrites it
+    Dishonest witnesses: none
+    Lagging witnesses: 1
+    Messages: 23 sent, 12 lost
+
+    Reader 1 accepted 1 checkpoint
+      length 1, endorsed by 1
+        1. S1: Keep Ashford in the North district
+
+    Proof of conflicting histories, held by reader 1
+      The publisher signed two checkpoints that first differ at entry 1:
+        length 1 has "S1: Move Ashford out of the North district"
+        length 1 has "S1: Keep Ashford in the North district"
+
+    Proof of conflicting histories, held by witness 1
+      The publisher signed two checkpoints that first differ at entry 1:
+        length 1 has "S1: Keep Ashford in the North district"
+        length 1 has "S1: Move Ashford out of the North district"
+
+    Proof of conflicting histories, from comparing reader 1 with witness 1
+      The publisher signed two checkpoints that first differ at entry 1:
+        length 1 has "S1: Move Ashford out of the North district"
+        length 1 has "S1: Keep Ashford in the North district"
+
+    All accepted checkpoints are on one history.
+
+    """
+  with_tool(() => {
+    expect run_command(arguments) == CommandResult { stdout: expected }
+  })
+}
+
 test "the heading doesn't tell of a split that has nobody to deceive" with scenarios {
   with_tool(() => {
     printed = run_command("--witnesses 2 --dishonest 0 --readers 1 --trace").stdout
