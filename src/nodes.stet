@@ -12,11 +12,17 @@ import ./witness { Witness }
 // messages are lost.
 pub type Member = honest(Witness) | dishonest
 
+pub type Node = witness(Size) | reader(Size)
+
+// A checkpoint reached a reader or an honest witness, whatever that node made of it.
+pub data Sighting { node: Node, checkpoint: Checkpoint }
+
 pub type Nodes {
   pub readonly policy: Policy,
   pub readonly witnesses: List<Member>,
   pub readonly readers: List<Reader>,
   pub readonly signatures: Signatures,
+  pub readonly sightings: ProofOnly<List<Sighting>> = proof_only([]),
 }
   claim @witnesses.size == @policy.witnesses
 
@@ -30,11 +36,12 @@ pub type Nodes {
     every acceptance in reader.accepted { is_endorsed(acceptance, @policy, @signatures) }
   }
 
-  // Nothing that's accepted or signed is forgotten, so `readers_agree` covers the whole past.
+  // Nothing that's seen, accepted or signed is forgotten, so the claims cover the whole past.
   claim every method {
     @readers.size == (old @readers).size
       and (every at, reader in old @readers { reader.accepted.is_prefix_of(@readers[at].accepted) })
       and @signatures.upholds(old @signatures)
+      and (old @sightings).is_prefix_of(@sightings)
   }
 
 pub spec fn stands_by(member: Member, checkpoint: Checkpoint) -> Bool {
@@ -66,7 +73,8 @@ pub fn Nodes.new(policy: Policy, corrupt: Size, readers: Size) -> Nodes {
     (member is :dishonest) == (index >= policy.witnesses - corrupt)
   }
 
-  // Nobody holds anything yet.
+  // Nobody has seen or holds anything yet.
+  claim result.sightings.is_empty()
   claim every member in result.witnesses {
     if member is :honest(witness) { witness.latest.length == 0 }
   }
@@ -120,10 +128,16 @@ pub fn Nodes.offer(edit self, index: Size, checkpoint: Checkpoint) -> Answer {
     }
   }
 
+  claim @sightings == match (old @witnesses)[index] {
+    :honest(_) => old @sightings + [Sighting { node: :witness(index), checkpoint }]
+    :dishonest => old @sightings
+  }
+
   claim @readers == old @readers
   claim @policy == old @policy and @dishonest_count() == (old self).dishonest_count()
 
   if edit @witnesses[index] is :honest(witness) {
+    @sightings = proof_only(@sightings + [Sighting { node: :witness(index), checkpoint }])
     if witness.consider(checkpoint) is some(objection) { return :refused(objection) }
   }
 
@@ -134,6 +148,7 @@ pub fn Nodes.offer(edit self, index: Size, checkpoint: Checkpoint) -> Answer {
 pub fn Nodes.show(edit self, index: Size, certificate: Certificate) -> Verdict {
   require index < @readers.size
   spec held = (old @readers)[index].latest()
+  spec sighting = Sighting { node: :reader(index), checkpoint: certificate.checkpoint }
 
   // What adds to the reader's checkpoint and is well endorsed is accepted, and nothing else is.
   claim (result is :accepted)
@@ -150,6 +165,8 @@ pub fn Nodes.show(edit self, index: Size, certificate: Certificate) -> Verdict {
 
   // What's accepted is recorded.
   claim if result is :accepted { @readers[index].latest() == certificate.checkpoint }
+  claim @sightings == old @sightings + [sighting]
 
+  @sightings = proof_only(@sightings + [sighting])
   @readers[index].consider(certificate, @policy, @signatures)
 }

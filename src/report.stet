@@ -1,10 +1,11 @@
 // Puts a run into words. Witnesses, readers and entries are numbered from 1 here.
 import ./audit { Split }
 import ./checkpoint { Conflict, Objection }
+import ./nodes { Node }
 import ./publisher { split_has_audience }
 import ./reader { Reader }
 import ./scenario { Scenario }
-import ./simulation { Comparison, Event, Node, Outcome }
+import ./simulation { Comparison, Event, Outcome }
 
 pub fn describe_scenario(scenario: Scenario) -> Text {
   policy = scenario.policy

@@ -340,3 +340,48 @@ test "a report of a split is true, whichever readers it's between" {
 
   expect pairs.size > 1
 }
+
+// Goes by the trace alone. An altered checkpoint conflicts with any true one that has the target.
+fn has_both_versions(events: [Event], target: Size) -> Bool {
+  events.any(event => event.is_altered)
+    and events.any(event => not event.is_altered and event.length >= target)
+}
+
+// The reader or honest witness that an event's checkpoint reached.
+fn reached_by(event: Event, scenario: Scenario) -> Node? {
+  honest = scenario.policy.witnesses - scenario.corrupt
+  match event.happening {
+    :judged(reader, _) => :reader(reader)
+    :answered(witness, _) if witness < honest => :witness(witness)
+    else => none
+  }
+}
+
+test "a report has a proof exactly when both versions got through" (
+  draw: Draw,
+  extra_threshold: Small,
+  extra_corrupt: Small,
+  extra_readers: Small,
+) {
+  drawn = draw.scenario()
+  witnesses = drawn.policy.witnesses
+  threshold = min(drawn.policy.threshold + extra_threshold, witnesses)
+  scenario = Scenario {
+    ..drawn,
+    policy: Policy(witnesses, drawn.policy.tolerated, threshold),
+    corrupt: min(drawn.corrupt + extra_corrupt, witnesses),
+    readers: 1 + extra_readers,
+    is_traced: true,
+  }
+
+  outcome = simulation.run(scenario)
+  text = describe_proofs(outcome)
+  arrivals = outcome.events.filter(event => reached_by(event, scenario) is not none)
+  expect text.contains("first differ at entry {scenario.target}:")
+    == has_both_versions(arrivals, scenario.target)
+
+  by_node = arrivals.group_by(event => reached_by(event, scenario) else panic("it reached nobody"))
+  for node, events in by_node {
+    expect text.contains("held by {name(node)}\n") == has_both_versions(events, scenario.target)
+  }
+}

@@ -2,10 +2,10 @@
 part proofs/honesty
 
 import ./audit { Split, find_disagreement, find_split }
-import ./checkpoint { Checkpoint, Conflict, Objection, agree }
+import ./checkpoint { Checkpoint, Conflict, agree, extends }
 import ./message { Message }
 import ./network { Network }
-import ./nodes { Answer, Nodes }
+import ./nodes { Answer, Node, Nodes }
 import ./publisher { Publisher }
 import ./reader { Verdict }
 import ./scenario { Scenario }
@@ -15,8 +15,6 @@ const ticks_per_round = 10  // Enough for a request and its reply, unless the wi
 
 // The publisher keeps trying for this many rounds after its last entry.
 const closing_rounds = 10
-
-pub type Node = witness(Size) | reader(Size)
 
 // The latest checkpoint of a reader or an honest witness.
 spec fn held_by(nodes: Nodes, node: Node) -> Checkpoint? {
@@ -72,6 +70,12 @@ type Simulation {
   claim @publisher.scenario == @scenario
   claim if @scenario.conduct is :honest { @is_untainted() }
 
+  // No evidence is thrown away. Until a node has a proof, it holds all that has ever reached it.
+  claim every sighting in @nodes.sightings {
+    @proofs.has(sighting.node)
+      or (held_by(@nodes, sighting.node) is some(held) and extends(held, sighting.checkpoint))
+  }
+
 fn Simulation.new(scenario: Scenario) -> Simulation {
   claim result.scenario == scenario
 
@@ -97,6 +101,18 @@ pub fn run(scenario: Scenario) -> Outcome {
     and result.nodes.dishonest_count() == scenario.corrupt
   claim result.comparison == compare_nodes(result.nodes)
     and result.split == find_split(result.nodes)
+
+  // If two checkpoints that conflict ever reach readers or honest witnesses, there's a proof. A
+  // node that they both reach holds one itself.
+  claim every a in result.nodes.sightings {
+    every b in result.nodes.sightings {
+      if not agree(a.checkpoint, b.checkpoint) {
+        result.proofs.has(a.node)
+          or result.proofs.has(b.node)
+          or (a.node != b.node and result.comparison is not none)
+      }
+    }
+  }
 
   // An honest publisher is never accused, however many witnesses are dishonest, and readers accept
   // only the submissions that were really made.
@@ -218,27 +234,29 @@ fn Simulation.deliver(edit self, message: Message) {
   match message {
     :request(witness, checkpoint) => {
       answer = @nodes.offer(witness, checkpoint)
-      @record(checkpoint, :answered(witness, answer))
-      match answer {
-        :endorsed(endorsement) => @send(:reply(endorsement, checkpoint))
-        :refused(objection) => @keep_proof(:witness(witness), objection)
+      if answer is :refused(:conflicting(conflict)) {
+        keep_first_proof(edit @proofs, :witness(witness), conflict)
       }
+
+      @record(checkpoint, :answered(witness, answer))
+      if answer is :endorsed(endorsement) { @send(:reply(endorsement, checkpoint)) }
     }
     :reply(endorsement, checkpoint) => {
       for announcement in @publisher.receive(endorsement, checkpoint) { @send(announcement) }
     }
     :announcement(reader, certificate) => {
       verdict = @nodes.show(reader, certificate)
+      if verdict is :refused(:conflicting(conflict)) {
+        keep_first_proof(edit @proofs, :reader(reader), conflict)
+      }
+
       @record(certificate.checkpoint, :judged(reader, verdict))
-      if verdict is :refused(objection) { @keep_proof(:reader(reader), objection) }
     }
   }
 }
 
-fn Simulation.keep_proof(edit self, node: Node, objection: Objection) {
-  proved require if @scenario.conduct is :honest { objection is not :conflicting(_) }
-
-  if objection is :conflicting(conflict) and not @proofs.has(node) { @proofs[node] = conflict }
+fn keep_first_proof(edit proofs: Map<Node, Conflict>, node: Node, conflict: Conflict) {
+  if not proofs.has(node) { proofs[node] = conflict }
 }
 
 fn Simulation.record(edit self, checkpoint: Checkpoint, happening: Happening) {
