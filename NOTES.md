@@ -1,11 +1,7 @@
 # Notes
 
 ## Open questions
-- **Should a reader keep a checkpoint that it refused, as evidence?** Today it forgets one that has
-  too few endorsements. So with `--threshold 7`, reader 2 is shown the altered register, reader 1
-  accepts the true one, and the report says that nobody holds proof. A reader that's shown the
-  altered one just before it accepts the true one keeps no proof either. If each reader kept the
-  longest checkpoint that it was shown, and compared that too, both cases would be caught.
+None.
 
 ## Rules that must always hold
 1. While no more witnesses are dishonest than was stated, any two checkpoints that readers accept
@@ -18,6 +14,10 @@
    differs.
 6. Nobody honest is accused, whether publisher or witness.
 7. An honest publisher's register is accepted once enough of its messages get through.
+8. If two checkpoints that conflict ever reach readers or honest witnesses, the same node or
+   different ones, the report gives a proof.
+9. A checkpoint that a reader refused never stops it from accepting a well endorsed one, and never
+   counts as accepted.
 
 ## Other rules
 - A threshold that silent witnesses could block is allowed. Let K be the witnesses, less the
@@ -26,13 +26,19 @@
   no bearing on that.
 - More dishonest witnesses than was stated can be played. A split between readers exits with 1.
 - A witness endorses its latest checkpoint again if asked, and refuses a shorter one.
-- A shorter checkpoint isn't a conflict, since it may just be late. So dropping the last entry leaves
-  no proof.
-- A reader refuses a shorter or conflicting checkpoint, however many witnesses endorsed it.
-- The publisher signs each checkpoint, so one that conflicts with what a node holds is proof even
-  with no endorsements.
-- Each node reports only the first conflict that it's shown. At the end, the readers and the honest
-  witnesses compare their latest checkpoints, with no loss, and the first conflict is reported.
+- A shorter checkpoint isn't a conflict, since it may just be late. So dropping the last entry
+  leaves no proof.
+- A reader refuses a checkpoint that's shorter than the last that it accepted, or conflicts with it,
+  however many witnesses endorsed it.
+- The publisher signs each checkpoint, so one that a reader refused is still evidence, even with no
+  endorsements. A reader remembers the first checkpoint that it's shown, whether it accepts it or
+  not, and replaces it only by a longer one that extends it.
+- A reader's proof is the checkpoint that it remembered and the first that conflicted with it,
+  printed in that order. An honest witness's is the same, with the last that it endorsed in place
+  of the remembered one. No later conflict replaces a proof.
+- At the end, the readers compare the checkpoints that they remember, and then the honest witnesses
+  the last that they endorsed, all with one another and with no loss. The first conflict is
+  reported. The closing verdict and the exit code go only by what readers accepted.
 - The dishonest witnesses are the last by number, and endorse whatever they're sent. The lagging
   ones are the first by number. One witness can be both.
 - The publisher adds one made-up submission in each round, and keeps resending for 10 rounds after

@@ -2,9 +2,9 @@
 
 Simulates a boundary commission's growing register. Its publisher sends checkpoints (the register up
 to some length) to witnesses, who endorse only extensions of what they last endorsed. Readers accept
-a checkpoint only with enough endorsements. The command plays a dishonest publisher, lagging
-witnesses and lost messages, and prints the accepted checkpoints and any proof of conflicting
-histories.
+a checkpoint only with enough endorsements, but one that they refuse still counts as evidence. The
+command plays a dishonest publisher, lagging witnesses and lost messages, and prints the accepted
+checkpoints and any proof of conflicting histories.
 
 With `n` witnesses, of whom `f` may be dishonest, the threshold has to be above `(n + f) / 2`. Any
 two groups of that size then share an honest witness, who won't endorse two histories.
@@ -16,7 +16,7 @@ two groups of that size then share an honest witness, who won't endorse two hist
     tmp/main --publisher rewrite      # or remove, or honest
     tmp/main --loss 30 --seed 7 --trace
     tmp/main --threshold 4            # refused: too low for 2 dishonest witnesses of 7
-    tmp/main --threshold 6            # allowed, with a warning that 2 silent witnesses could block it
+    tmp/main --threshold 6            # allowed, with a warning: 2 silent witnesses could block it
     tmp/main --corrupt 3              # one more dishonest witness than was stated
 
 `--dishonest` is the stated number, and `--corrupt` is how many really are. `--help` lists the other
@@ -45,23 +45,29 @@ These hold for any number of nodes, whatever the publisher sends and whatever th
   that's safe, and a run uses its scenario's.
 - An honest witness endorses a checkpoint exactly when it equals or extends the last that it
   endorsed.
-- A reader accepts a checkpoint exactly when it adds to the one that the reader holds, and comes
-  with valid endorsements from enough different witnesses. Those witnesses really signed it. When a
-  reader refuses, the reason is true.
+- A reader accepts a checkpoint exactly when it adds to the last that the reader accepted, and comes
+  with valid endorsements from enough different witnesses, whatever the reader has refused before.
+  Those witnesses really signed it. When a reader refuses, the reason is true, and its list of
+  accepted checkpoints doesn't change.
+- A reader remembers the first checkpoint that it's shown, accepted or not, and replaces it exactly
+  when it's shown a longer one that extends it.
 - A real endorsement stays valid, whatever is signed after it.
 - If a checkpoint reaches enough witnesses, no honest witness is past it or on another history, and
   their endorsements reach a reader whose checkpoint it adds to, that reader accepts it
   (src/proofs/progress.stet). That the simulated publisher brings this about is only tested.
 - Every conflict has two checkpoints that really differ, and names the first entry where they do.
-- The first time that a reader or an honest witness is shown a checkpoint that conflicts with the
-  one that it holds, it keeps the two as its proof, and no later message replaces them.
-- The comparison at the end finds a conflict exactly when two readers or honest witnesses hold
-  conflicting checkpoints, and names two that do.
+- A reader's evidence is the checkpoint that it remembers, and an honest witness's is the last that
+  it endorsed. The first time that either is shown a checkpoint that conflicts with its evidence, it
+  keeps the two as its proof, and no later message replaces them.
+- The comparison at the end finds a conflict exactly when the evidence of two readers or honest
+  witnesses conflicts, and names two whose evidence does.
+- If two checkpoints that conflict ever reach readers or honest witnesses, the run ends with a
+  proof. A node that they both reach holds one itself (`run` in src/simulation.stet).
 - If readers did accept conflicting histories, that's found, and two such readers are named. Every
   witness that's blamed signed both checkpoints, and is dishonest.
 
-A node holds only what it has accepted or endorsed. So a publisher that cheats and fails can go
-uncaught, and "Nobody holds proof" doesn't mean that it was honest. NOTES.md has examples.
+"Nobody holds proof" doesn't mean that the publisher was honest. Only one of its versions may
+have got through, or it may have dropped just the last entry, which looks like a late checkpoint.
 
 This holds for every run with an honest publisher, whatever the loss, the lag and the number of
 dishonest witnesses:
@@ -80,8 +86,9 @@ options are known to cause any of those.
 
 ## What's only tested
 
-- The printed report and trace. Their lines are compared with examples, and the reports of generated
-  runs are read back and compared with what the nodes hold and what the witnesses signed.
+- The printed report and trace, with the warning about silent witnesses. Their lines are compared
+  with examples, and the reports of generated runs are read back and compared with what the nodes
+  hold and what the witnesses signed.
 - The reading of options, that those about lag, loss, the seed, the readers and the publisher reach
   the run, and the exit codes.
 - That each lower threshold really can be beaten: by a search for up to 12 witnesses, and by playing

@@ -24,7 +24,7 @@ pub fn publish(edit nodes: Nodes, letters: Str, witnesses: [Size], reader: Size)
     if nodes.offer(witness, checkpoint) is :endorsed(endorsement) { endorsements.push(endorsement) }
   }
 
-  nodes.show(reader, Certificate { checkpoint, endorsements })
+  nodes.show(reader, Certificate { checkpoint, endorsements }).verdict
 }
 
 // Five of seven witnesses are required, and nothing goes wrong.

@@ -2,7 +2,7 @@
 // and `show`, so what's claimed here holds whatever those two send, in any order.
 part proofs/agreement, proofs/progress
 
-import ./checkpoint { Checkpoint, Objection, agree, extends }
+import ./checkpoint { Checkpoint, Conflict, Objection, agree, extends }
 import ./policy { Policy }
 import ./reader { Acceptance, Certificate, Reader, Verdict, is_endorsed }
 import ./signatures { Endorsement, Record, Signatures }
@@ -79,8 +79,9 @@ pub fn Nodes.new(policy: Policy, corrupt: Size, readers: Size) -> Nodes {
     if member is :honest(witness) { witness.latest.length == 0 }
   }
 
-  claim result.readers.size == readers
-    and every reader in result.readers { reader.accepted.is_empty() }
+  claim result.readers.size == readers and every reader in result.readers {
+    reader.accepted.is_empty() and reader.remembered.length == 0
+  }
 
   honest = List.filled(policy.witnesses - corrupt, Member.honest(Witness()))
   Nodes {
@@ -144,29 +145,56 @@ pub fn Nodes.offer(edit self, index: Size, checkpoint: Checkpoint) -> Answer {
   :endorsed(@signatures.sign(index, checkpoint))
 }
 
+// `conflict` is with the checkpoint that the reader remembered, whatever the verdict.
+pub data Reaction { verdict: Verdict, conflict: Conflict? }
+
 // Gives a certificate to the reader with this index.
-pub fn Nodes.show(edit self, index: Size, certificate: Certificate) -> Verdict {
+pub fn Nodes.show(edit self, index: Size, certificate: Certificate) -> Reaction {
   require index < @readers.size
+  spec shown = certificate.checkpoint
   spec held = (old @readers)[index].latest()
-  spec sighting = Sighting { node: :reader(index), checkpoint: certificate.checkpoint }
+  spec remembered = (old @readers)[index].remembered
+  spec sighting = Sighting { node: :reader(index), checkpoint: shown }
 
-  // What adds to the reader's checkpoint and is well endorsed is accepted, and nothing else is.
-  claim (result is :accepted)
-    == (extends(certificate.checkpoint, held)
-      and certificate.checkpoint.length > held.length
+  // What adds to the reader's accepted checkpoint and is well endorsed is accepted, and nothing
+  // else is, whatever the reader remembers.
+  claim (result.verdict is :accepted)
+    == (extends(shown, held)
+      and shown.length > held.length
       and certificate.endorser_count(@policy, @signatures) >= @policy.threshold)
-  claim result.is_due(held, certificate, @policy, @signatures)
+  claim result.verdict.is_due(held, certificate, @policy, @signatures)
 
-  // Nothing changes but the reader who accepts.
+  // No other node changes.
   claim @policy == old @policy and @witnesses == old @witnesses and @signatures == old @signatures
   claim every at, reader in old @readers {
-    if at != index or result is not :accepted { @readers[at] == reader }
+    if at != index { @readers[at] == reader }
   }
 
-  // What's accepted is recorded.
-  claim if result is :accepted { @readers[index].latest() == certificate.checkpoint }
+  // What's accepted is recorded, and what's refused never counts as accepted.
+  claim if result.verdict is :accepted {
+    @readers[index].latest() == shown
+  } else {
+    @readers[index].accepted == (old @readers)[index].accepted
+  }
+
+  // Whatever the verdict, the reader remembers what's new, and cries foul at what conflicts.
+  claim @readers[index].remembered
+    == if extends(shown, remembered) and shown.length > remembered.length {
+      shown
+    } else {
+      remembered
+    }
+
+  claim if result.conflict is some(conflict) {
+    conflict.first == remembered and conflict.second == shown
+  } else {
+    agree(remembered, shown)
+  }
+
   claim @sightings == old @sightings + [sighting]
 
   @sightings = proof_only(@sightings + [sighting])
-  @readers[index].consider(certificate, @policy, @signatures)
+  edit reader = @readers[index]
+  verdict = reader.consider(certificate, @policy, @signatures)
+  Reaction { verdict, conflict: reader.remember(certificate.checkpoint) }
 }

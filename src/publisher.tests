@@ -117,7 +117,7 @@ test "a bluff has repeated, borrowed and made-up endorsements" {
   expect Set.of(real) == Set.of([0, 1, 5, 6]) and real.count(witness => witness == 1) >= 3
   expect borrowed == Set.of([2, 3, 4])
   expect made_up.has_all(Set.of([2, 3, 4]))
-  expect scene.nodes.show(1, bluff) is :too_few(4)
+  expect scene.nodes.show(1, bluff).verdict is :too_few(4)
 }
 
 // Has these witnesses answer the round's requests, and returns what the publisher announces.

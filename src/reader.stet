@@ -1,5 +1,7 @@
-// The rule that a reader follows.
-import ./checkpoint { Checkpoint, Objection, agree, extends, find_objection }
+// The rules that a reader follows.
+import ./checkpoint {
+  Checkpoint, Conflict, Objection, agree, extends, find_conflict, find_objection,
+}
 import ./policy { Policy }
 import ./signatures { Endorsement, Signatures }
 
@@ -29,7 +31,10 @@ pub spec fn is_endorsed(acceptance: Acceptance, policy: Policy, signatures: Sign
     }
 }
 
-pub type Reader { pub readonly accepted: List<Acceptance> }  // The oldest is first.
+pub type Reader {
+  pub readonly accepted: List<Acceptance>,  // The oldest is first.
+  pub readonly remembered: Checkpoint,      // This is only evidence, and may have been refused.
+}
   // A reader never gives up an entry that it has accepted.
   claim every earlier in 0..@accepted.size {
     every later in earlier..@accepted.size {
@@ -66,7 +71,7 @@ pub spec fn Verdict.is_due(
   }
 }
 
-pub fn Reader.new() -> Reader { Reader { accepted: [] } }
+pub fn Reader.new() -> Reader { Reader { accepted: [], remembered: Checkpoint.empty() } }
 
 pub fn Reader.latest(self) -> Checkpoint {
   claim if @accepted.is_empty() {
@@ -122,7 +127,8 @@ pub fn Reader.consider(
     @accepted == old @accepted
   }
 
-  // The publisher signed both, so a conflict is proof against it even with no endorsements.
+  claim @remembered == old @remembered
+
   held = @latest()
   offered = certificate.checkpoint
   if find_objection(held, offered) is some(objection) { return :refused(objection) }
@@ -134,4 +140,20 @@ pub fn Reader.consider(
 
   @accepted.push(Acceptance { checkpoint: offered, endorsed_by: verified })
   :accepted
+}
+
+// A reader remembers the first checkpoint that it's shown, and then each longer one that extends
+// it. The publisher signed them all, so a conflict is proof against it even with no endorsements.
+pub fn Reader.remember(edit self, shown: Checkpoint) -> Conflict? {
+  spec before = old @remembered
+  claim @remembered
+    == if extends(shown, before) and shown.length > before.length { shown } else { before }
+  claim (result is none) == agree(before, shown)
+  claim if result is some(conflict) { conflict.first == before and conflict.second == shown }
+
+  claim @accepted == old @accepted
+
+  conflict = find_conflict(@remembered, shown)
+  if conflict is none and shown.length > @remembered.length { @remembered = shown }
+  conflict
 }

@@ -5,7 +5,7 @@ import ./audit { Split, find_disagreement, find_split }
 import ./checkpoint { Checkpoint, Conflict, agree, extends }
 import ./message { Message }
 import ./network { Network }
-import ./nodes { Answer, Node, Nodes }
+import ./nodes { Answer, Node, Nodes, Reaction }
 import ./publisher { Publisher }
 import ./reader { Verdict }
 import ./scenario { Scenario }
@@ -16,10 +16,15 @@ const ticks_per_round = 10  // Enough for a request and its reply, unless the wi
 // The publisher keeps trying for this many rounds after its last entry.
 const closing_rounds = 10
 
-// The latest checkpoint of a reader or an honest witness.
+// A node's evidence: the checkpoint that a reader remembers, or that an honest witness last
+// endorsed.
 spec fn held_by(nodes: Nodes, node: Node) -> Checkpoint? {
   match node {
-    :reader(index) => if index < nodes.readers.size { nodes.readers[index].latest() } else { none }
+    :reader(index) => if index < nodes.readers.size {
+      nodes.readers[index].remembered
+    } else {
+      none
+    }
     :witness(index) => if nodes.witnesses.get(index) is some(:honest(it)) {
       it.latest
     } else {
@@ -36,7 +41,7 @@ spec fn is_addressed_to(message: Message, node: Node) -> Bool {
   }
 }
 
-// A conflict between what two nodes hold at the end.
+// A conflict between the evidence that two nodes hold at the end.
 pub data Comparison { first: Node, second: Node, conflict: Conflict }
 
 pub type Happening =
@@ -161,16 +166,16 @@ fn compare_nodes(nodes: Nodes) -> Comparison? {
 
   var holders = List<Node>(), held = List<Checkpoint>()
   for index, reader in nodes.readers {
-    invariant every earlier in 0..index { held.has(nodes.readers[earlier].latest()) }
+    invariant every earlier in 0..index { held.has(nodes.readers[earlier].remembered) }
 
     holders.push(:reader(index))
-    held.push(reader.latest())
+    held.push(reader.remembered)
   }
 
   for index, member in nodes.witnesses {
     invariant holders.size == held.size
     invariant every at, holder in holders { held_by(nodes, holder) == held[at] }
-    invariant every reader in nodes.readers { held.has(reader.latest()) }
+    invariant every reader in nodes.readers { held.has(reader.remembered) }
     invariant every earlier in 0..index {
       if nodes.witnesses[earlier] is :honest(it) { held.has(it.latest) }
     }
@@ -245,11 +250,8 @@ fn Simulation.deliver(edit self, message: Message) {
       for announcement in @publisher.receive(endorsement, checkpoint) { @send(announcement) }
     }
     :announcement(reader, certificate) => {
-      verdict = @nodes.show(reader, certificate)
-      if verdict is :refused(:conflicting(conflict)) {
-        keep_first_proof(edit @proofs, :reader(reader), conflict)
-      }
-
+      Reaction { verdict, conflict } = @nodes.show(reader, certificate)
+      if conflict is some(found) { keep_first_proof(edit @proofs, :reader(reader), found) }
       @record(certificate.checkpoint, :judged(reader, verdict))
     }
   }

@@ -1,9 +1,9 @@
-import ./helpers { Draw, calm, publish, spelled }
+import ./helpers { Draw, calm, letters_of, publish, spelled }
 import ./policy { Policy }
 import ./reader { Certificate }
 import ./scenario { Conduct }
 import ./signatures { Endorsement }
-import ./submissions { submission }
+import ./submissions { falsified, submission }
 
 fn Outcome.lengths_accepted(self, reader: Size) -> List<Size> {
   @nodes.readers[reader].accepted.map(acceptance => acceptance.checkpoint.length)
@@ -159,20 +159,99 @@ test "a node reports the first conflict that it's shown, though longer ones foll
   for _, conflict in outcome.proofs { expect conflict.second.length == 5 }
 }
 
-test "the proofs are each node's first in the trace, in that order" (draw: Draw) {
-  outcome = run(Scenario { ..draw.scenario(), is_traced: true })
-  var firsts = List<(Node, Conflict)>()
-  for event in outcome.events {
-    (node, conflict) = match event.happening {
-      :answered(witness, :refused(:conflicting(found))) => (Node.witness(witness), found)
-      :judged(reader, :refused(:conflicting(found))) => (Node.reader(reader), found)
-      else => continue
-    }
+// What readers and honest witnesses keep as evidence, with each checkpoint as a list of its
+// entries.
+type Model {
+  held: Map<Node, List<Text>> = Map(),
+  proofs: List<(Node, List<Text>, List<Text>)> = [],
+}
 
-    if firsts.all(first => first.0 != node) { firsts.push((node, conflict)) }
+fn begins_with(long: [Text], short: [Text]) -> Bool { long.first_items(short.size) == short }
+
+fn Model.see(edit self, node: Node, shown: [Text]) {
+  edit held = @held.get_or_insert(node, shown)
+  if begins_with(shown, held) {
+    held = shown
+  } else if not begins_with(held, shown) and @proofs.all(kept => kept.0 != node) {
+    @proofs.push((node, held, shown))
+  }
+}
+
+fn Model.expect_same(self, nodes: Nodes, proofs: Map<Node, Conflict>) {
+  for index, reader in nodes.readers {
+    expect reader.remembered.entries() == (@held.get(:reader(index)) else [])
   }
 
-  expect outcome.proofs.map((node, conflict) => (node, conflict)) == firsts
+  expect @proofs
+    == proofs.map((node, it) => (node, copy it.first.entries(), copy it.second.entries()))
+}
+
+test "the proofs are each node's first in the trace, in that order" (draw: Draw) {
+  scenario = Scenario { ..draw.scenario(), is_traced: true }
+  original = List.filled_by(scenario.entries, index => submission(index))
+  at = scenario.target - 1
+  changed: List<Text> = if scenario.conduct is :remove { [] } else { [falsified(at)] }
+  altered = original[..at] + changed + original[at + 1..]
+
+  outcome = run(scenario)
+  var model = Model {}
+  for event in outcome.events {
+    shown = if event.is_altered { altered[..event.length] } else { original[..event.length] }
+    match event.happening {
+      :answered(witness, _) if witness <= draw.honest => model.see(:witness(witness), shown)
+      :judged(reader, _) => model.see(:reader(reader), shown)
+      else => {}
+    }
+  }
+
+  model.expect_same(outcome.nodes, outcome.proofs)
+}
+
+fn Simulation.show_to(edit self, reader: Size, letters: Str, is_endorsed: Bool) {
+  checkpoint = spelled(letters)
+  var endorsements = List<Endorsement>()
+  if is_endorsed and @nodes.offer(0, checkpoint) is :endorsed(it) { endorsements.push(it) }
+  @deliver(:announcement(reader, Certificate { checkpoint, endorsements }))
+}
+
+// Its only witness is dishonest, so any history can be well endorsed.
+fn with_one_liar() -> Simulation {
+  Simulation(Scenario { ..calm(), policy: Policy(1, 0, 1), corrupt: 1, conduct: :split })
+}
+
+type ShortHistory = List<Bool> where it.size <= 3
+data Showing { history: ShortHistory, is_endorsed: Bool, to_second_reader: Bool }
+
+test "readers remember and accept by separate rules, whatever they're shown" (
+  steps: List<Showing>,
+) {
+  var simulation = with_one_liar(), model = Model {}, accepted = List.filled(2, List<Text>())
+  for step in steps {
+    reader = if step.to_second_reader { 1 } else { 0 }
+    letters = letters_of(step.history)
+    simulation.show_to(reader, letters, step.is_endorsed)
+
+    shown = copy spelled(letters).entries()
+    model.see(:reader(reader), shown)
+    model.expect_same(simulation.nodes, simulation.proofs)
+
+    if step.is_endorsed and begins_with(shown, accepted[reader]) { accepted[reader] = shown }
+    expect simulation.nodes.readers[reader].latest().entries() == accepted[reader]
+  }
+}
+
+test "a reader that has a proof keeps it, and goes on remembering its first history" {
+  var simulation = with_one_liar()
+  simulation.show_to(0, "ax", is_endorsed: false)
+  simulation.show_to(0, "abc", is_endorsed: true)
+  simulation.show_to(0, "axyz", is_endorsed: false)
+  simulation.show_to(0, "q", is_endorsed: false)
+
+  reader = simulation.nodes.readers[0]
+  expect reader.latest().is_same_as(spelled("abc"))
+    and reader.remembered.is_same_as(spelled("axyz"))
+  conflict = simulation.proofs[:reader(0)]
+  expect conflict.first.is_same_as(spelled("ax")) and conflict.second.is_same_as(spelled("abc"))
 }
 
 test "the comparison takes in each reader and then each honest witness" {

@@ -7,7 +7,8 @@ spec fn holds_only_the_truth(nodes: Nodes) -> Bool {
     if member is :honest(witness) { is_true(witness.latest) }
   })
     and every reader in nodes.readers {
-      every acceptance in reader.accepted { is_true(acceptance.checkpoint) }
+      is_true(reader.remembered)
+        and every acceptance in reader.accepted { is_true(acceptance.checkpoint) }
     }
 }
 

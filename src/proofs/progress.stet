@@ -36,5 +36,5 @@ pub fn enough_messages_are_enough(
     certificate.endorsements.push(endorsement)
   }
 
-  nodes.show(reader, certificate) is :accepted
+  nodes.show(reader, certificate).verdict is :accepted
 }
