@@ -101,5 +101,5 @@ options are known to cause any of those.
   through the readers before the witnesses.
 
 The rules are in src/witness.stet, src/reader.stet and src/policy.stet. Histories are compared entry
-by entry, so a run's time grows with the square of `--entries`: 10,000 take about 3 seconds, and
-60,000 about 2 minutes. More witnesses or readers multiply that.
+by entry, so a run's time grows with the square of `--entries`: 10,000 take about 5 seconds, and
+60,000 about 3 minutes, which is the practical limit. More witnesses or readers multiply that.
