@@ -1,7 +1,9 @@
 # Notes
 
 ## Open questions
-None.
+- Should a submission be refused for a mark that changes the direction of text, or for Unicode's
+  line and paragraph separators? They can disturb how a report looks, but they aren't control
+  characters, and Arabic or Hebrew text may need the marks. For now they're published as they are.
 
 ## Rules that must always hold
 1. While no more witnesses are dishonest than was stated, any two checkpoints that readers accept
@@ -18,6 +20,12 @@ None.
    different ones, the report gives a proof.
 9. A checkpoint that a reader refused never stops it from accepting a well endorsed one, and never
    counts as accepted.
+10. A reader's receipt is confirmed exactly when that reader accepted a checkpoint with that very
+    entry, and a reader who accepted the closing entry has none waiting.
+11. If a checkpoint that breaks a receipt ever reaches a reader or an honest witness, the report
+    gives a proof.
+12. An honest publisher is never said to have broken a receipt, whatever the submissions say, and
+    whatever is lost or late.
 
 ## Other rules
 - A threshold that silent witnesses could block is allowed. Let K be the witnesses, less the
@@ -26,8 +34,8 @@ None.
   no bearing on that.
 - More dishonest witnesses than was stated can be played. A split between readers exits with 1.
 - A witness endorses its latest checkpoint again if asked, and refuses a shorter one.
-- A shorter checkpoint isn't a conflict, since it may just be late. So dropping the last entry
-  leaves no proof.
+- A shorter checkpoint isn't a conflict, since it may just be late. So without `--receipts`,
+  dropping the last entry leaves no proof.
 - A reader refuses a checkpoint that's shorter than the last that it accepted, or conflicts with it,
   however many witnesses endorsed it.
 - The publisher signs each checkpoint, so one that a reader refused is still evidence, even with no
@@ -41,12 +49,36 @@ None.
   reported. The closing verdict and the exit code go only by what readers accepted.
 - The dishonest witnesses are the last by number, and endorse whatever they're sent. The lagging
   ones are the first by number. One witness can be both.
-- The publisher adds one made-up submission in each round, and keeps resending for 10 rounds after
-  the last. With heavy loss, or a long lag and some loss, readers may miss part or all of the
-  register.
+- The publisher adds one entry in each round, and keeps resending for 10 rounds after the last.
+  With heavy loss, or a long lag and some loss, readers may miss part or all of the register.
 - `rewrite` and `remove` tamper two rounds after the target is published. `split` does so at once,
   and deceives the even-numbered readers, and every honest witness that the original can spare.
   If it has nobody to show the altered register to, the report calls the publisher honest.
-- A run of 10,000 entries takes only seconds. That's fast enough, and README.md gives the limit.
+- `omit` gives a receipt for the target, and never publishes it. The other submissions keep their
+  references. In every other way, the trace included, it's an honest publisher of that shorter
+  register. It's refused without `--receipts`.
+- A file of submissions is UTF-8, with one on each line. A byte order mark at its start is ignored,
+  and so are spaces, tabs and carriage returns at either end of a line. Lines that are then empty
+  are skipped. Submission K becomes the entry `SK: TEXT`, and `rewrite` and `split` alter it by
+  adding ` (amended)`.
+- `--submissions` is refused with `--entries`, or if the file is unreadable, isn't UTF-8, has no
+  submissions, or has one with a control character other than a tab. Those are U+0000 to U+001F and
+  U+007F to U+009F, so they include a carriage return inside a line. The message names the first
+  such line, counting every line.
+- With `--receipts`, the publisher signs a receipt for each submission's true entry, which takes no
+  message. Every version of the register then ends with `Register closed`, which is an entry like
+  any other, but has no receipt. `--target` and its default count only submissions.
+- Against a checkpoint, a receipt is confirmed if that very entry is in it, in any place. Otherwise
+  it's broken if the checkpoint has an entry with the same reference or a higher one, or the closing
+  entry. Otherwise it's waiting. Only the `SK` at the start of an entry is its reference.
+- Each reader's listing ends with the receipts that are confirmed, broken and waiting, going by the
+  last checkpoint that it accepted. Two or more references in a row are written as a range. A broken
+  receipt there turns an exit of 0 into 4. A proof alone doesn't.
+- With `--receipts`, the report ends with one proof of a broken receipt, or says that nobody holds
+  one. It's from the first checkpoint that broke a receipt and reached a reader or an honest
+  witness, even one who refused it. It names the lowest such receipt, and the first entry that
+  breaks it.
+- A run of 10,000 entries takes only seconds, even if they're one-sentence submissions from a file,
+  with receipts. That's fast enough, and README.md gives the limit.
 - No number of witnesses, readers or entries is refused for its size. A run that's refused more
   memory says so, and exits with 102. The system may kill it first.
