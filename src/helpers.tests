@@ -36,7 +36,7 @@ pub fn calm() -> Scenario {
     lag: 0,
     loss: 0,
     readers: 2,
-    entries: 6,
+    submissions: :made_up(6),
     conduct: :honest,
     target: 3,
     seed: 1,
@@ -68,7 +68,7 @@ pub fn Draw.scenario(self) -> Scenario {
     lag: @lag,
     loss: @loss * 10,
     readers: 3,
-    entries: target + @after_target,
+    submissions: :made_up(target + @after_target),
     conduct: @conduct,
     target,
     seed: @seed,

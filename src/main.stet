@@ -79,7 +79,7 @@ fn to_scenario(options: Options) -> Scenario {
     lag,
     loss,
     readers,
-    entries,
+    submissions: :made_up(entries),
     conduct,
     target,
     seed,

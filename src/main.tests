@@ -376,7 +376,7 @@ test "every option reaches the simulation" with scenarios {
     lag: 2,
     loss: 15,
     readers: 4,
-    entries: 8,
+    submissions: :made_up(8),
     conduct: :rewrite,
     target: 5,
     seed: -9,

@@ -7,7 +7,6 @@ import ./message { Message }
 import ./reader { Certificate }
 import ./scenario { Scenario }
 import ./signatures { Endorsement }
-import ./submissions { falsified, is_true, submission }
 
 // An entry is on show for this many rounds before it's rewritten or removed.
 const rounds_before_tampering = 2
@@ -21,22 +20,26 @@ pub type Publisher {
   round: Size = 0,
   last_heard: Map<Int, Endorsement> = Map(),  // By witness.
 }
-  claim every index, entry in @original.register.value { entry == submission(index) }
+  claim @original.register.size == @scenario.submissions.count()
+  claim every index, entry in @original.register.value {
+    entry == @scenario.submissions.entry(index)
+  }
   claim if @scenario.conduct is :honest { @altered.register.value == @original.register.value }
 
-pub spec fn are_true(messages: [Message]) -> Bool {
-  every message in messages { is_true(message.checkpoint()) }
+pub spec fn are_true(messages: [Message], scenario: Scenario) -> Bool {
+  every message in messages { scenario.is_true(message.checkpoint()) }
 }
 
 pub fn Publisher.new(scenario: Scenario) -> Publisher {
   claim result.scenario == scenario
 
-  original = List.filled_by(scenario.entries, index => submission(index))
+  submissions = scenario.submissions
+  original = List.filled_by(submissions.count(), index => submissions.entry(index))
   var altered = copy original
   index = scenario.target - 1
   match scenario.conduct {
     :honest => {}
-    :rewrite | :split => altered[index] = falsified(index)
+    :rewrite | :split => altered[index] = submissions.falsified(index)
     :remove => { _ = altered.remove(index) }
   }
 
@@ -46,7 +49,7 @@ pub fn Publisher.new(scenario: Scenario) -> Publisher {
 // Each round also repeats whatever may have been lost.
 pub fn Publisher.start_round(edit self) -> List<Message> {
   claim @scenario == old @scenario
-  claim if @scenario.conduct is :honest { are_true(result) }
+  claim if @scenario.conduct is :honest { are_true(result, @scenario) }
 
   @round += 1
   @requests(:original)
@@ -62,7 +65,7 @@ pub fn Publisher.receive(
   checkpoint: Checkpoint,
 ) -> List<Message> {
   claim @scenario == old @scenario
-  claim if @scenario.conduct is :honest { are_true(result) }
+  claim if @scenario.conduct is :honest { are_true(result, @scenario) }
 
   @last_heard[endorsement.witness] = endorsement
   version: Version = if @is_altered(checkpoint) { :altered } else { :original }
@@ -75,6 +78,9 @@ pub fn Publisher.receive(
   }
 }
 
+// How many entries it will have published in the end.
+pub fn Publisher.length(self) -> Size { @original.register.size }
+
 pub fn Publisher.is_altered(self, checkpoint: Checkpoint) -> Bool { not @original.has(checkpoint) }
 
 fn Publisher.history(self, version: Version) -> read History {
@@ -86,7 +92,7 @@ fn Publisher.history(self, version: Version) -> read History {
 
 fn Publisher.current(self, version: Version) -> Checkpoint {
   removed = if version is :altered and @scenario.conduct is :remove { 1 } else { 0 }
-  @history(version).checkpoint(min(@round, @scenario.entries) - removed)
+  @history(version).checkpoint(min(@round, @length()) - removed)
 }
 
 fn Publisher.has_tampered(self) -> Bool {

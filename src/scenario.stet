@@ -1,6 +1,8 @@
 // What to simulate.
+import ./checkpoint { Checkpoint }
 import ./network { Percent }
 import ./policy { Policy }
+import ./submissions { Submissions }
 
 pub type Count = Int where 1 <= it <= 1 << 56  // A Size, but not 0.
 
@@ -18,9 +20,18 @@ pub data Scenario {
   lag: Size,      // They hear as many as this many rounds late.
   loss: Percent,
   readers: Count,
-  entries: Count,
+  submissions: Submissions,
   conduct: Conduct,
-  target: Count,  // Entries count from 1.
+  target: Count,  // Submissions count from 1.
   seed: Int,
   is_traced: Bool = false,
-} where corrupt <= policy.witnesses and lagging <= policy.witnesses and target <= entries
+}
+  where corrupt <= policy.witnesses
+    and lagging <= policy.witnesses
+    and target <= submissions.count()
+
+// It has the submissions as they were made, in order, with none changed or skipped.
+pub spec fn Scenario.is_true(self, checkpoint: Checkpoint) -> Bool {
+  checkpoint.length <= @submissions.count()
+    and every index, entry in checkpoint.entries() { entry == @submissions.entry(index) }
+}

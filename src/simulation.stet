@@ -9,7 +9,6 @@ import ./nodes { Answer, Node, Nodes, Reaction }
 import ./publisher { Publisher }
 import ./reader { Verdict }
 import ./scenario { Scenario }
-import ./submissions { is_true }
 
 const ticks_per_round = 10  // Enough for a request and its reply, unless the witness lags.
 
@@ -126,17 +125,18 @@ pub fn run(scenario: Scenario) -> Outcome {
       and result.comparison is none
       and result.split is none
       and every reader in result.nodes.readers {
-        every acceptance in reader.accepted { is_true(acceptance.checkpoint) }
+        every acceptance in reader.accepted { scenario.is_true(acceptance.checkpoint) }
       }
   }
 
   var simulation = Simulation(scenario)
-  for round in 1..=scenario.entries + closing_rounds { simulation.play_round(round) }
+  rounds = simulation.publisher.length() + closing_rounds
+  for round in 1..=rounds { simulation.play_round(round) }
   simulation.deliver_the_rest()
 
   comparison = compare_nodes(simulation.nodes)
   split = find_split(simulation.nodes)
-  proof the_end_accuses_nobody(simulation.nodes, comparison, split)
+  proof the_end_accuses_nobody(scenario, simulation.nodes, comparison, split)
   Outcome {
     nodes: simulation.nodes,
     proofs: simulation.proofs,
@@ -207,7 +207,7 @@ fn Simulation.deliver_the_rest(edit self) {
 }
 
 fn Simulation.send(edit self, message: Message) {
-  proved require if @scenario.conduct is :honest { is_true(message.checkpoint()) }
+  proved require if @scenario.conduct is :honest { @scenario.is_true(message.checkpoint()) }
 
   is_late = message is :request(witness, _) and witness < @scenario.lagging
   if @network.send(message, if is_late { @scenario.lag * ticks_per_round } else { 0 }) { return }
@@ -220,7 +220,7 @@ fn Simulation.send(edit self, message: Message) {
 }
 
 fn Simulation.deliver(edit self, message: Message) {
-  proved require if @scenario.conduct is :honest { is_true(message.checkpoint()) }
+  proved require if @scenario.conduct is :honest { @scenario.is_true(message.checkpoint()) }
 
   // A node keeps the first conflict that it's shown, and no other proof comes or goes.
   claim every node: Node {

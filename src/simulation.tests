@@ -3,7 +3,6 @@ import ./policy { Policy }
 import ./reader { Certificate }
 import ./scenario { Conduct }
 import ./signatures { Endorsement }
-import ./submissions { falsified, submission }
 
 fn Outcome.lengths_accepted(self, reader: Size) -> List<Size> {
   @nodes.readers[reader].accepted.map(acceptance => acceptance.checkpoint.length)
@@ -33,7 +32,7 @@ test "the whole register is accepted however late the witnesses are" (seed: Int,
 fn worst_delays(scenario: Scenario) -> List<Int> {
   var delays = List.filled(scenario.policy.witnesses, 0)
   for event in run(Scenario { ..scenario, is_traced: true }).events {
-    if event.happening is :answered(witness, _) and event.length < scenario.entries {
+    if event.happening is :answered(witness, _) and event.length < scenario.submissions.count() {
       delays[witness] = max(delays[witness], event.round - event.length)
     }
   }
@@ -42,7 +41,7 @@ fn worst_delays(scenario: Scenario) -> List<Int> {
 }
 
 test "the first witnesses lag by as much as was asked, and the others don't lag" {
-  long = Scenario { ..calm(), entries: 100 }
+  long = Scenario { ..calm(), submissions: :made_up(100) }
   expect worst_delays(Scenario { ..long, lagging: 3, lag: 4 }) == [4, 4, 4, 0, 0, 0, 0]
   expect worst_delays(Scenario { ..long, lagging: 1, lag: 2 }) == [2, 0, 0, 0, 0, 0, 0]
   expect worst_delays(Scenario { ..long, lagging: 0, lag: 4 }) == [0, 0, 0, 0, 0, 0, 0]
@@ -62,7 +61,7 @@ test "a seed repeats a run, and another seed gives another run" {
 }
 
 test "requests, replies and announcements are all lost at the given rate" {
-  outcome = run(Scenario { ..calm(), entries: 200, loss: 20, is_traced: true })
+  outcome = run(Scenario { ..calm(), submissions: :made_up(200), loss: 20, is_traced: true })
   expect 17 * outcome.sent <= 100 * outcome.lost <= 23 * outcome.sent
 
   happenings = outcome.events.map(event => event.happening)
@@ -97,6 +96,10 @@ test "the publisher keeps asking for ten rounds after its last entry" {
   }
 }
 
+fn true_register(scenario: Scenario) -> List<Text> {
+  List.filled_by(scenario.submissions.count(), index => scenario.submissions.entry(index))
+}
+
 test "the trace has what each node really signed and accepted" (draw: Draw) {
   scenario = Scenario { ..draw.scenario(), is_traced: true }
   outcome = run(scenario)
@@ -109,7 +112,7 @@ test "the trace has what each node really signed and accepted" (draw: Draw) {
     }
   }
 
-  register = List.filled_by(scenario.entries, index => submission(index))
+  register = true_register(scenario)
   expect signed == outcome.nodes.signatures.records.map(record => {
     entries = record.checkpoint.entries()
     (record.witness, record.checkpoint.length, entries != register[..entries.size])
@@ -154,7 +157,7 @@ test "every honest node catches a changed entry, and readers keep the original" 
 }
 
 test "a node reports the first conflict that it's shown, though longer ones follow" (seed: Int) {
-  outcome = run(Scenario { ..calm(), conduct: :rewrite, entries: 9, seed })
+  outcome = run(Scenario { ..calm(), conduct: :rewrite, submissions: :made_up(9), seed })
   expect outcome.proofs.size == 5 + 2
   for _, conflict in outcome.proofs { expect conflict.second.length == 5 }
 }
@@ -188,9 +191,14 @@ fn Model.expect_same(self, nodes: Nodes, proofs: Map<Node, Conflict>) {
 
 test "the proofs are each node's first in the trace, in that order" (draw: Draw) {
   scenario = Scenario { ..draw.scenario(), is_traced: true }
-  original = List.filled_by(scenario.entries, index => submission(index))
+  original = true_register(scenario)
   at = scenario.target - 1
-  changed: List<Text> = if scenario.conduct is :remove { [] } else { [falsified(at)] }
+  changed: List<Text> = if scenario.conduct is :remove {
+    []
+  } else {
+    [scenario.submissions.falsified(at)]
+  }
+
   altered = original[..at] + changed + original[at + 1..]
 
   outcome = run(scenario)

@@ -1,22 +1,44 @@
-// Made-up public submissions, to fill the register.
-import ./checkpoint { Checkpoint }
+// The public submissions that fill the register.
+import ./scenario { Count }
 
 const places: List<Text> = ["Ashford", "Birch Vale", "Cold Harbour", "Dunmore", "Elm Park"]
 const districts: List<Text> = ["North", "South", "Central"]
 
-// Each has its own reference, so no two are the same.
-pub fn submission(index: Size) -> Text { worded(index, "Keep", "in") }
+pub type Texts = List<Text> where it.size > 0
 
-// It has the submissions as they were made, in order, with none changed or skipped.
-pub spec fn is_true(checkpoint: Checkpoint) -> Bool {
-  every index, entry in checkpoint.entries() { entry == submission(index) }
+pub type Submissions = made_up(count: Count) | real(Texts)
+
+pub fn Submissions.count(self) -> Count {
+  match self {
+    :made_up(count) => count
+    :real(texts) => texts.size
+  }
 }
 
-// The same submission, made to ask for the opposite.
-pub fn falsified(index: Size) -> Text { worded(index, "Move", "out of") }
+// Each has its own reference, so no two are the same.
+pub fn Submissions.entry(self, index: Size) -> Text {
+  require index < @count()
+
+  with_reference(index, match self {
+    :made_up(_) => worded(index, "Keep", "in")
+    :real(texts) => texts[index]
+  })
+}
+
+// The same entry as a dishonest publisher alters it. A made-up one asks for the opposite.
+pub fn Submissions.falsified(self, index: Size) -> Text {
+  require index < @count()
+
+  with_reference(index, match self {
+    :made_up(_) => worded(index, "Move", "out of")
+    :real(texts) => "{texts[index]} (amended)"
+  })
+}
+
+fn with_reference(index: Size, text: Str) -> Text { "S{index + 1}: {text}" }
 
 fn worded(index: Size, verb: Str, preposition: Str) -> Text {
   place = places[index % places.size]
   district = districts[index % districts.size]
-  "S{index + 1}: {verb} {place} {preposition} the {district} district"
+  "{verb} {place} {preposition} the {district} district"
 }

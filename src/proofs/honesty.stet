@@ -2,23 +2,28 @@
 // that the nodes hold and send back is too, and no two parts of one register conflict.
 part of simulation
 
-spec fn holds_only_the_truth(nodes: Nodes) -> Bool {
+spec fn holds_only_the_truth(nodes: Nodes, scenario: Scenario) -> Bool {
   (every member in nodes.witnesses {
-    if member is :honest(witness) { is_true(witness.latest) }
+    if member is :honest(witness) { scenario.is_true(witness.latest) }
   })
     and every reader in nodes.readers {
-      is_true(reader.remembered)
-        and every acceptance in reader.accepted { is_true(acceptance.checkpoint) }
+      scenario.is_true(reader.remembered)
+        and every acceptance in reader.accepted { scenario.is_true(acceptance.checkpoint) }
     }
 }
 
 spec fn Simulation.is_untainted(self) -> Bool {
-  holds_only_the_truth(@nodes)
-    and (every message in @network.messages() { is_true(message.checkpoint()) })
+  holds_only_the_truth(@nodes, @scenario)
+    and (every message in @network.messages() { @scenario.is_true(message.checkpoint()) })
     and @proofs.is_empty()
 }
 
-proof fn the_end_accuses_nobody(nodes: Nodes, comparison: Comparison?, split: Split?) {
+proof fn the_end_accuses_nobody(
+  scenario: Scenario,
+  nodes: Nodes,
+  comparison: Comparison?,
+  split: Split?,
+) {
   require comparison == compare_nodes(nodes), split == find_split(nodes)
-  claim if holds_only_the_truth(nodes) { comparison is none and split is none }
+  claim if holds_only_the_truth(nodes, scenario) { comparison is none and split is none }
 }
