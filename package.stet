@@ -1,7 +1,9 @@
 stet 55 sha384:26ddffcae810c9e652173bd82c143449b901fbec22662ef3d37be99e9c436ea6b13803723d2f2c6d0cbd96cded67af8a
 
-// The program reads no files and reaches no network.
+// The program reads only the file of submissions, and reaches no network.
 limits src/main.stet
+  may read $--submissions
+
   // No witness or reader can sign as the publisher, and only a witness's own answer signs for it.
   only src/history may use src/checkpoint.Checkpoint.sign
   only src/publisher may use src/history.stet

@@ -7,6 +7,9 @@ import ./policy { Policy, Refusal }
 import ./report
 import ./scenario { Conduct, Count, Scenario }
 import ./simulation
+import ./submissions { Submissions }
+
+const default_entries = 6
 
 // Simulates witnesses who endorse a growing register, and prints what its readers accept.
 data Options {
@@ -18,7 +21,8 @@ data Options {
   lag: Size = 3,  // the most rounds that they're late by
   loss: Percent = 10,  // the percentage of messages that are lost
   readers: Count = 2,  // how many readers there are
-  entries: Count = 6,  // how many submissions are published, one in each round
+  entries: Count?,  // how many submissions are made up, to publish one in each round (default: 6)
+  submissions: cli.File?,  // publish these real submissions instead, one from each line
   publisher: Conduct = :split,  // what the publisher does
   target: Count?,  // the entry that it tampers with (default: the middle one)
   seed: Int = 1,  // the same seed repeats a run
@@ -38,7 +42,24 @@ fn explain(refusal: Refusal, options: Options) -> Text {
   }
 }
 
-fn to_scenario(options: Options) -> Scenario {
+fn choose_submissions(options: Options) -> Submissions {
+  file = options.submissions else return :made_up(options.entries else default_entries)
+  if options.entries is not none {
+    fail Invalid { reason: "--entries can't be given with --submissions" }
+  }
+
+  text = io.read_text(file.path()) catch e { fail Invalid { reason: "--submissions: {e}" } }
+  Submissions.parse(text) catch unusable {
+    problem = match unusable {
+      :no_submissions => "the file has no submissions"
+      :control_character(line_number) => "line {line_number} has a control character"
+    }
+
+    fail Invalid { reason: "--submissions: {problem}" }
+  }
+}
+
+fn to_scenario(options: Options, submissions: Submissions) -> Scenario {
   // Options are refused only if they're unsafe, or name more than there is.
   claim succeeds
     == (options.dishonest < options.witnesses
@@ -47,7 +68,7 @@ fn to_scenario(options: Options) -> Scenario {
       })
       and (options.corrupt else 0) <= options.witnesses
       and (options.lagging else 0) <= options.witnesses
-      and (options.target else 1) <= options.entries)
+      and (options.target else 1) <= submissions.count())
 
   // Readers require what was asked for, or else the lowest threshold that's safe.
   claim if succeeds {
@@ -58,17 +79,20 @@ fn to_scenario(options: Options) -> Scenario {
       and result.corrupt == (options.corrupt else options.dishonest)
   }
 
-  Options { witnesses, lag, loss, readers, entries, seed, .. } = options
+  Options { witnesses, lag, loss, readers, seed, .. } = options
   policy = Policy(witnesses, options.dishonest, options.threshold) catch refusal {
     fail Invalid { reason: explain(refusal, options) }
   }
 
   corrupt = options.corrupt else options.dishonest
   lagging = options.lagging else (witnesses / 3)
-  target = options.target else entries.ceil_div(2)
+  target = options.target else submissions.count().ceil_div(2)
   if corrupt > witnesses { fail Invalid { reason: "--corrupt is above --witnesses" } }
   if lagging > witnesses { fail Invalid { reason: "--lagging is above --witnesses" } }
-  if target > entries { fail Invalid { reason: "--target is above --entries" } }
+  if target > submissions.count() {
+    limit = if submissions is :made_up(_) { "--entries" } else { "the number of submissions" }
+    fail Invalid { reason: "--target is above {limit}" }
+  }
 
   conduct = options.publisher
   is_traced = options.trace
@@ -79,7 +103,7 @@ fn to_scenario(options: Options) -> Scenario {
     lag,
     loss,
     readers,
-    submissions: :made_up(entries),
+    submissions,
     conduct,
     target,
     seed,
@@ -89,7 +113,7 @@ fn to_scenario(options: Options) -> Scenario {
 
 fn main() -> u8 {
   options = cli.read<Options>("witnesses") catch e { return cli.report(e) }
-  scenario = to_scenario(options) catch e {
+  scenario = to_scenario(options, choose_submissions(options)) catch e {
     return io.report(2, "witnesses: {system.unquoted_line(e.reason)}")
   }
 

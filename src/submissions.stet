@@ -8,6 +8,26 @@ pub type Texts = List<Text> where it.size > 0
 
 pub type Submissions = made_up(count: Count) | real(Texts)
 
+const padding = ascii_set(" \t\r")
+
+pub type Unusable = no_submissions | control_character(line_number: Int)
+
+// Reads a file's text, which has one submission on each line. `lines` drops a byte order mark.
+pub fn Submissions.parse(file: Str) -> Submissions {
+  var texts = List<Text>()
+  for index, line in file.lines() {
+    text = line.trim_chars(padding)
+    if text.split('\t').any(part => part.has_controls()) {
+      fail Unusable.control_character(index + 1)
+    }
+
+    if not text.is_empty() { texts.push(text) }
+  }
+
+  if texts.is_empty() { fail Unusable.no_submissions }
+  :real(texts)
+}
+
 pub fn Submissions.count(self) -> Count {
   match self {
     :made_up(count) => count

@@ -12,3 +12,28 @@ test "a real submission gets a reference, and is falsified by an amendment" {
   expect submissions.entry(0) == "S1: Keep Elm Park whole"
   expect submissions.falsified(1) == "S2: S9: Move the line east (amended)"
 }
+
+fn parsed(file: Str) -> List<Text> {
+  :real(texts) = Submissions.parse(file) else panic("they were made up")
+  texts
+}
+
+test "padding, empty lines and a byte order mark at the start are ignored" {
+  expect parsed("\u{feff} a\r\n\r\n \t\r \n\r\tb \t c\r\r\na") == ["a", "b \t c", "a"]
+  expect parsed("\u{feff}\na\r") == ["a"]
+}
+
+test "nothing else is ignored" {
+  expect parsed("\u{feff}\u{feff}a\n\u{feff}b\n\u{a0}\nc\u{2028}d\u{200f}")
+    == ["\u{feff}a", "\u{feff}b", "\u{a0}", "c\u{2028}d\u{200f}"]
+}
+
+test "a file with no submissions is refused" {
+  expect Submissions.parse(each("", "\u{feff}", "\n", " \t\r\n\r\n")) fails :no_submissions
+}
+
+test "the first line with a control character is named, counting empty lines too" {
+  control = each("\u{0}", "\u{b}", "\u{c}", "\u{1b}", "\u{1f}", "\u{7f}", "\u{85}", "\u{9f}")
+  line = each("{control}", "{control}b", "b\t{control}", "b{control}c", "b\rc")
+  expect Submissions.parse("\u{feff}a\r\n\n{line}\n\u{7}") fails :control_character(3)
+}
