@@ -7,7 +7,10 @@ import ./signatures { Endorsement }
 
 // A checkpoint with an entry for each letter.
 pub fn spelled(letters: Str) -> Checkpoint {
-  entries = letters.char_list().map(letter => "{letter}")
+  listing(letters.char_list().map(letter => "{letter}"))
+}
+
+pub fn listing(entries: List<Text>) -> Checkpoint {
   Checkpoint.sign(Frozen.of(entries), entries.size)
 }
 

@@ -1,4 +1,5 @@
 // The public submissions that fill the register.
+import ./entry { with_reference }
 import ./scenario { Count }
 
 const places: List<Text> = ["Ashford", "Birch Vale", "Cold Harbour", "Dunmore", "Elm Park"]
@@ -54,8 +55,6 @@ pub fn Submissions.falsified(self, index: Size) -> Text {
     :real(texts) => "{texts[index]} (amended)"
   })
 }
-
-fn with_reference(index: Size, text: Str) -> Text { "S{index + 1}: {text}" }
 
 fn worded(index: Size, verb: Str, preposition: Str) -> Text {
   place = places[index % places.size]
