@@ -57,6 +57,7 @@ pub data Draw {
   loss: Small,
   before_target: Small,
   after_target: Small,
+  has_receipts: Bool,
   conduct: Conduct,
   seed: Int,
 }
@@ -72,6 +73,7 @@ pub fn Draw.scenario(self) -> Scenario {
     loss: @loss * 10,
     readers: 3,
     submissions: :made_up(target + @after_target),
+    has_receipts: @has_receipts,
     conduct: @conduct,
     target,
     seed: @seed,

@@ -6,7 +6,7 @@ import ./network { Percent }
 import ./policy { Policy, Refusal }
 import ./report
 import ./scenario { Conduct, Count, Scenario }
-import ./simulation
+import ./simulation { Outcome }
 import ./submissions { Submissions }
 
 const default_entries = 6
@@ -23,6 +23,7 @@ data Options {
   readers: Count = 2,  // how many readers there are
   entries: Count?,  // how many submissions are made up, to publish one in each round (default: 6)
   submissions: cli.File?,  // publish these real submissions instead, one from each line
+  receipts: Bool,  // give a receipt for each submission, and show whether it got in
   publisher: Conduct = :split,  // what the publisher does
   target: Count?,  // the entry that it tampers with (default: the middle one)
   seed: Int = 1,  // the same seed repeats a run
@@ -104,11 +105,19 @@ fn to_scenario(options: Options, submissions: Submissions) -> Scenario {
     loss,
     readers,
     submissions,
+    has_receipts: options.receipts,
     conduct,
     target,
     seed,
     is_traced,
   }
+}
+
+// This goes only by what readers accepted, and not by the proofs.
+fn exit_code(outcome: Outcome) -> u8 {
+  if outcome.split is not none { return 1 }
+  findings = outcome.receipts else return 0
+  if findings.statuses.any(statuses => statuses.has(:broken)) { 4 } else { 0 }
 }
 
 fn main() -> u8 {
@@ -126,5 +135,5 @@ fn main() -> u8 {
     return io.report(3, "witnesses: the output is incomplete: {e}")
   }
 
-  if outcome.split is none { 0 } else { 1 }
+  exit_code(outcome)
 }

@@ -492,3 +492,28 @@ test "a file that can't be used is refused" with scenarios {
     }
   })
 }
+
+test "a broken receipt in any reader's listing exits with 4" with scenarios {
+  // Reader 1 hears too little to accept the entry that was rewritten.
+  arguments = "--receipts --witnesses 1 --dishonest 0 --corrupt 1 --publisher rewrite --entries 2"
+    + " --loss 75 --seed 7"
+  with_tool(() => {
+    result = run_command(arguments)
+    expect result.exit_code == 4
+    expect result.stdout.lines().filter(line => line.starts_with("  Receipts ")) == [
+      "  Receipts confirmed: none",
+      "  Receipts broken: none",
+      "  Receipts waiting: S1 to S2",
+      "  Receipts confirmed: S2",
+      "  Receipts broken: S1",
+      "  Receipts waiting: none",
+    ]
+  })
+}
+
+test "the closing entry can't be the target, and doesn't move the default" with scenarios {
+  with_tool(() => {
+    expect run_command("--receipts --target 7") == refused("--target is above --entries")
+    expect run_command("--receipts") == run_command("--receipts --target 3")
+  })
+}

@@ -5,6 +5,7 @@ import ./checkpoint { Checkpoint }
 import ./history { History }
 import ./message { Message }
 import ./reader { Certificate }
+import ./receipts { Receipts }
 import ./scenario { Scenario }
 import ./signatures { Endorsement }
 
@@ -15,15 +16,14 @@ type Version = original | altered
 
 pub type Publisher {
   pub readonly scenario: Scenario,
+  pub readonly receipts: Receipts?,
   original: History,
   altered: History,
   round: Size = 0,
   last_heard: Map<Int, Endorsement> = Map(),  // By witness.
 }
-  claim @original.register.size == @scenario.submissions.count()
-  claim every index, entry in @original.register.value {
-    entry == @scenario.submissions.entry(index)
-  }
+  claim @original.register.size == @scenario.true_length()
+  claim every index, entry in @original.register.value { entry == @scenario.true_entry(index) }
   claim if @scenario.conduct is :honest { @altered.register.value == @original.register.value }
 
 pub spec fn are_true(messages: [Message], scenario: Scenario) -> Bool {
@@ -34,8 +34,14 @@ pub fn Publisher.new(scenario: Scenario) -> Publisher {
   claim result.scenario == scenario
 
   submissions = scenario.submissions
-  original = List.filled_by(submissions.count(), index => submissions.entry(index))
-  var altered = copy original
+  original = History(List.filled_by(scenario.true_length(), index => scenario.true_entry(index)))
+  receipts: Receipts? = if scenario.has_receipts {
+    Receipts(original.checkpoint(submissions.count()))
+  } else {
+    none
+  }
+
+  var altered = copy original.register.value
   index = scenario.target - 1
   match scenario.conduct {
     :honest => {}
@@ -43,7 +49,7 @@ pub fn Publisher.new(scenario: Scenario) -> Publisher {
     :remove => { _ = altered.remove(index) }
   }
 
-  Publisher { scenario, original: History(original), altered: History(altered) }
+  Publisher { scenario, receipts, original, altered: History(altered) }
 }
 
 // Each round also repeats whatever may have been lost.

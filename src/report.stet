@@ -4,6 +4,7 @@ import ./checkpoint { Conflict, Objection }
 import ./nodes { Node }
 import ./publisher { split_has_audience }
 import ./reader { Reader }
+import ./receipts { Status }
 import ./scenario { Scenario }
 import ./simulation { Comparison, Event, Outcome }
 
@@ -64,7 +65,10 @@ fn describe_objection(objection: Objection) -> Text {
 
 pub fn describe_outcome(outcome: Outcome) -> Text {
   var text = "Messages: {outcome.sent} sent, {outcome.lost} lost\n"
-  for index, reader in outcome.nodes.readers { text.add("\n{describe_reader(index, reader)}") }
+  for index, reader in outcome.nodes.readers {
+    text.add("\n{describe_reader(index, reader)}")
+    if outcome.receipts is some(findings) { text.add(describe_receipts(findings.statuses[index])) }
+  }
 
   text + describe_proofs(outcome) + "\n" + describe_result(outcome.split)
 }
@@ -121,6 +125,23 @@ fn describe_reader(index: Int, reader: Reader) -> Text {
   }
 
   text
+}
+
+fn describe_receipts(statuses: [Status]) -> Text {
+  Status.all.map(status => "  Receipts {status.name}: {references(statuses, status)}\n").join("")
+}
+
+// The receipts with this status. Two or more in a row are written as a range.
+fn references(statuses: [Status], wanted: Status) -> Text {
+  var ranges = List<Text>(), last = 0
+  for row in statuses.chunks_by(status => status) {
+    first = last + 1
+    last += row.size
+    if row[0] != wanted { continue }
+    ranges.push(if first == last { "S{first}" } else { "S{first} to S{last}" })
+  }
+
+  if ranges.is_empty() { "none" } else { ranges.join(", ") }
 }
 
 // The witnesses from index `from` up to, but not including, `to`.

@@ -199,6 +199,20 @@ test "a report gives each checkpoint's own endorsers and entries, and each proof
   expect describe_outcome(outcome) == expected
 }
 
+// The references of the receipts that are marked with an x.
+fn marked(marks: Str) -> Text {
+  statuses = marks.bytes.map(mark => if mark == 'x' { Status.broken } else { Status.waiting })
+  references(statuses, :broken)
+}
+
+test marked {
+  "..."         => "none"
+  "x"           => "S1"
+  ".xx"         => "S2 to S3"
+  "x.xx."       => "S1, S3 to S4"
+  "xxx.x...xxx" => "S1 to S3, S5, S9 to S11"
+}
+
 // The rest of this file reads a printed report back, as someone who relies on it would.
 
 fn numbers_in(line: Str) -> List<Int> {
@@ -208,9 +222,9 @@ fn numbers_in(line: Str) -> List<Int> {
 data Listed { entries: List<Text>, endorsers: List<Int> }
 
 // The checkpoints in one reader's paragraph, each with all of its entries.
-fn read_checkpoints(paragraph: Str) -> List<Listed> {
+fn read_checkpoints(lines: [Str]) -> List<Listed> {
   var lengths = List<Int>(), endorsers = List<List<Int>>(), register = List<Text>()
-  for line in paragraph.lines()[1..] {
+  for line in lines {
     if line.starts_with("  length ") {
       expect register.size == (lengths.last() else 0)
       numbers = numbers_in(line)
@@ -254,11 +268,54 @@ fn read_node(words: Str) -> Node {
   :witness(index)
 }
 
-fn expect_true_readers(paragraphs: [Str], nodes: Nodes) {
+// Whether this entry breaks the receipt with this number, in a checkpoint that doesn't confirm it.
+fn tells_against(entry: Str, number: Int, scenario: Scenario) -> Bool {
+  var is_against = entry == "Register closed"
+  for later in number..=scenario.submissions.count() {
+    if entry.starts_with("S{later}: ") { is_against = true }
+  }
+
+  is_against
+}
+
+fn status_of(number: Int, entries: [Text], scenario: Scenario) -> Status {
+  if entries.has(scenario.submissions.entry(number - 1)) { return :confirmed }
+  if entries.any(entry => tells_against(entry, number, scenario)) { :broken } else { :waiting }
+}
+
+// Turns "S1, S3 to S5" into 1, 3, 4 and 5.
+fn read_references(words: Str) -> List<Int> {
+  var numbers = List<Int>()
+  if words == "none" { return numbers }
+  for range in words.replace("S", "").split(',') {
+    ends = numbers_in(range)
+    for number in ends[0]..=ends[ends.size - 1] { numbers.push(number) }
+  }
+
+  numbers
+}
+
+// The three lines that end a listing, judged from the entries above them.
+fn expect_true_receipts(lines: [Str], entries: [Text], scenario: Scenario) {
+  numbers = List.filled_by(scenario.submissions.count(), index => index + 1)
+  for at, status in [Status.confirmed, Status.broken, Status.waiting] {
+    words = lines[at].strip_prefix("  Receipts {status.name}: ") else panic("a line is missing")
+    expect read_references(words)
+      == numbers.filter(number => status_of(number, entries, scenario) == status)
+  }
+}
+
+fn expect_true_readers(paragraphs: [Str], nodes: Nodes, scenario: Scenario) {
   expect paragraphs.size == nodes.readers.size
   for index, reader in nodes.readers {
-    expect numbers_in(paragraphs[index].lines()[0]) == [index + 1, reader.accepted.size]
-    checkpoints = read_checkpoints(paragraphs[index])
+    lines = paragraphs[index].lines()
+    expect numbers_in(lines[0]) == [index + 1, reader.accepted.size]
+    end = if scenario.has_receipts { lines.size - 3 } else { lines.size }
+    checkpoints = read_checkpoints(lines[1..end])
+    if scenario.has_receipts {
+      expect_true_receipts(lines[end..], checkpoints.last()?.entries else [], scenario)
+    }
+
     expect checkpoints.size == reader.accepted.size
     for at, listed in checkpoints {
       acceptance = reader.accepted[at]
@@ -312,11 +369,11 @@ fn expect_true_result(paragraph: Str, nodes: Nodes) {
   }
 }
 
-fn expect_true_report(outcome: Outcome) {
+fn expect_true_report(outcome: Outcome, scenario: Scenario) {
   text = describe_outcome(outcome)
   paragraphs = text.split_text("\n\n").list()
   expect numbers_in(paragraphs[0]) == [outcome.sent, outcome.lost]
-  expect_true_readers(paragraphs.filter(it => it.starts_with("Reader ")), outcome.nodes)
+  expect_true_readers(paragraphs.filter(it => it.starts_with("Reader ")), outcome.nodes, scenario)
   expect_true_proofs(paragraphs.filter(it => it.starts_with("Proof ")), outcome)
   expect text.contains("Nobody holds proof") == not text.contains("Proof of")
   expect_true_result(paragraphs[paragraphs.size - 1], outcome.nodes)
@@ -325,7 +382,7 @@ fn expect_true_report(outcome: Outcome) {
 test "all that a report says is true of its run" (draw: Draw, extra_corrupt: Small) {
   scenario = draw.scenario()
   corrupt = min(scenario.corrupt + extra_corrupt, scenario.policy.witnesses)
-  expect_true_report(simulation.run(Scenario { ..scenario, corrupt }))
+  expect_true_report(simulation.run(Scenario { ..scenario, corrupt }), scenario)
 }
 
 // Heavy loss leaves some readers behind, so the split isn't always between the first two.
@@ -334,7 +391,7 @@ test "a report of a split is true, whichever readers it's between" {
   var pairs = Set<(Size, Size)>()
   for seed in 0..40 {
     outcome = simulation.run(Scenario { ..scenario, seed })
-    expect_true_report(outcome)
+    expect_true_report(outcome, scenario)
     if outcome.split is some(split) { pairs.add((split.readers.first, split.readers.second)) }
   }
 

@@ -1,5 +1,6 @@
 // What to simulate.
 import ./checkpoint { Checkpoint }
+import ./entry { closing_entry }
 import ./network { Percent }
 import ./policy { Policy }
 import ./submissions { Submissions }
@@ -21,6 +22,7 @@ pub data Scenario {
   loss: Percent,
   readers: Count,
   submissions: Submissions,
+  has_receipts: Bool = false,
   conduct: Conduct,
   target: Count,  // Submissions count from 1.
   seed: Int,
@@ -30,8 +32,17 @@ pub data Scenario {
     and lagging <= policy.witnesses
     and target <= submissions.count()
 
-// It has the submissions as they were made, in order, with none changed or skipped.
+// The true register has each submission and then, if there are receipts, the closing entry.
+pub fn Scenario.true_length(self) -> Int {
+  @submissions.count() + if @has_receipts { 1 } else { 0 }
+}
+
+pub fn Scenario.true_entry(self, index: Size) -> Text {
+  if index < @submissions.count() { @submissions.entry(index) } else { closing_entry }
+}
+
+// It has the true entries, in order, with none changed or skipped.
 pub spec fn Scenario.is_true(self, checkpoint: Checkpoint) -> Bool {
-  checkpoint.length <= @submissions.count()
-    and every index, entry in checkpoint.entries() { entry == @submissions.entry(index) }
+  checkpoint.length <= @true_length()
+    and every index, entry in checkpoint.entries() { entry == @true_entry(index) }
 }

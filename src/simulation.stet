@@ -8,6 +8,7 @@ import ./network { Network }
 import ./nodes { Answer, Node, Nodes, Reaction }
 import ./publisher { Publisher }
 import ./reader { Verdict }
+import ./receipts { Receipts, Status }
 import ./scenario { Scenario }
 
 const ticks_per_round = 10  // Enough for a request and its reply, unless the witness lags.
@@ -52,11 +53,15 @@ pub type Happening =
 // What became of a message about a checkpoint of this length.
 pub data Event { round: Int, length: Size, is_altered: Bool, happening: Happening }
 
+// `statuses` has a list for each reader, with an item for each receipt.
+pub data ReceiptFindings { statuses: List<List<Status>> }
+
 pub data Outcome {
   nodes: Nodes,
   proofs: Map<Node, Conflict>,  // The first conflict that each node was shown.
   comparison: Comparison?,
   split: Split?,
+  receipts: ReceiptFindings? = none,
   events: List<Event>,  // Empty unless the run is traced.
   sent: Int,
   lost: Int,
@@ -137,15 +142,21 @@ pub fn run(scenario: Scenario) -> Outcome {
   comparison = compare_nodes(simulation.nodes)
   split = find_split(simulation.nodes)
   proof the_end_accuses_nobody(scenario, simulation.nodes, comparison, split)
+  receipts = simulation.publisher.receipts.map(given => judge_receipts(given, simulation.nodes))
   Outcome {
     nodes: simulation.nodes,
     proofs: simulation.proofs,
     comparison,
     split,
+    receipts,
     events: simulation.events,
     sent: simulation.network.sent,
     lost: simulation.network.lost,
   }
+}
+
+fn judge_receipts(receipts: Receipts, nodes: Nodes) -> ReceiptFindings {
+  ReceiptFindings { statuses: nodes.readers.map(reader => receipts.judge(reader.latest())) }
 }
 
 // Dishonest witnesses take no part, since they'd keep back whatever told against the publisher.

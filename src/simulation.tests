@@ -1,8 +1,10 @@
 import ./helpers { Draw, calm, letters_of, publish, spelled }
 import ./policy { Policy }
 import ./reader { Certificate }
+import ./report
 import ./scenario { Conduct }
 import ./signatures { Endorsement }
+import ./submissions { Submissions }
 
 fn Outcome.lengths_accepted(self, reader: Size) -> List<Size> {
   @nodes.readers[reader].accepted.map(acceptance => acceptance.checkpoint.length)
@@ -97,7 +99,8 @@ test "the publisher keeps asking for ten rounds after its last entry" {
 }
 
 fn true_register(scenario: Scenario) -> List<Text> {
-  List.filled_by(scenario.submissions.count(), index => scenario.submissions.entry(index))
+  closing: List<Text> = if scenario.has_receipts { ["Register closed"] } else { [] }
+  List.filled_by(scenario.submissions.count(), index => scenario.submissions.entry(index)) + closing
 }
 
 test "the trace has what each node really signed and accepted" (draw: Draw) {
@@ -312,4 +315,26 @@ test "in any run, accepted checkpoints agree and proofs name the target" (draw: 
   expect conflicts.all(
     conflict => draw.conduct is not :honest and conflict.index == scenario.target - 1
   )
+}
+
+// The trace without its checkpoints, whose entries may differ.
+fn outline_of(scenario: Scenario) -> List<Text> {
+  trace_of(scenario).map(event => report.describe_event(event))
+}
+
+test "with receipts, the network runs as for a register that's one entry longer" (draw: Draw) {
+  scenario = Scenario { ..draw.scenario(), has_receipts: true }
+  longer = Submissions.made_up(scenario.submissions.count() + 1)
+  expect outline_of(scenario)
+    == outline_of(Scenario { ..scenario, submissions: longer, has_receipts: false })
+}
+
+test "a reader's receipts go by what it accepted, and not by what it remembers" {
+  outcome = run(Scenario { ..calm(), has_receipts: true, conduct: :split })
+  findings = outcome.receipts else panic("there are no receipts")
+  expect outcome.nodes.readers[1].remembered.length == 7
+  expect findings.statuses == [
+    List.filled(6, :confirmed),
+    List.filled(2, Status.confirmed) + List.filled(4, Status.waiting),
+  ]
 }
