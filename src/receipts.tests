@@ -52,3 +52,23 @@ test "statuses match a plain model, for entries in any order" (register: List<Dr
   expect receipts_for(11).judge(listing(register.map(drawn => written(drawn))))
     == List.filled_by(11, index => model_status(register, index + 1))
 }
+
+test "a breach names the first broken receipt, and the first entry that breaks it" (
+  register: List<Drawn>,
+) {
+  breach = receipts_for(11).find_breach(listing(register.map(drawn => written(drawn))))
+  for receipt in 1..=11 {
+    if model_status(register, receipt) is :broken {
+      expect breach?.receipt == "S{receipt}: a"
+      expect breach?.index == register.find_where(drawn => tells_against(drawn, receipt))
+      return
+    }
+  }
+
+  expect breach is none
+}
+
+test "entries that are out of order break nothing, though a part of them may" {
+  expect receipts_for(3).find_breach(listing(["S2: a", "S1: a"])) is none
+  expect receipts_for(3).find_breach(listing(["S2: a"]))?.receipt == "S1: a"
+}

@@ -4,7 +4,7 @@ import ./checkpoint { Conflict, Objection }
 import ./nodes { Node }
 import ./publisher { split_has_audience }
 import ./reader { Reader }
-import ./receipts { Status }
+import ./receipts { Breach, Status }
 import ./scenario { Scenario }
 import ./simulation { Comparison, Event, Outcome }
 
@@ -70,7 +70,17 @@ pub fn describe_outcome(outcome: Outcome) -> Text {
     if outcome.receipts is some(findings) { text.add(describe_receipts(findings.statuses[index])) }
   }
 
-  text + describe_proofs(outcome) + "\n" + describe_result(outcome.split)
+  text.add(describe_proofs(outcome) + "\n" + describe_result(outcome.split))
+  if outcome.receipts is some(findings) { text.add("\n{describe_breach(findings.breach)}") }
+  text
+}
+
+fn describe_breach(found: Breach?) -> Text {
+  breach = found else return "Nobody holds proof of a broken receipt.\n"
+  entry = breach.checkpoint.entries()[breach.index]
+  "Proof of a broken receipt\n"
+    + "  The publisher signed a receipt for \"{breach.receipt}\"\n"
+    + "  and a checkpoint whose entry {breach.index + 1} is \"{entry}\"\n"
 }
 
 fn describe_proofs(outcome: Outcome) -> Text {

@@ -369,8 +369,14 @@ fn expect_true_result(paragraph: Str, nodes: Nodes) {
   }
 }
 
+fn last_part(report: Str) -> Text { report.split_text("\n\n").last() else panic("it's empty") }
+
+fn without_last_part(report: Str) -> Text { report[..report.size - last_part(report).size - 1] }
+
 fn expect_true_report(outcome: Outcome, scenario: Scenario) {
-  text = describe_outcome(outcome)
+  var text = describe_outcome(outcome)
+  if scenario.has_receipts { text = without_last_part(text) }
+
   paragraphs = text.split_text("\n\n").list()
   expect numbers_in(paragraphs[0]) == [outcome.sent, outcome.lost]
   expect_true_readers(paragraphs.filter(it => it.starts_with("Reader ")), outcome.nodes, scenario)
@@ -441,4 +447,56 @@ test "a report has a proof exactly when both versions got through" (
   for node, events in by_node {
     expect text.contains("held by {name(node)}\n") == has_both_versions(events, scenario.target)
   }
+}
+
+// What the publisher sent, going by the trace and the scenario alone.
+fn entries_of(event: Event, scenario: Scenario) -> List<Text> {
+  submissions = scenario.submissions
+  var entries = List.filled_by(submissions.count(), index => submissions.entry(index))
+  entries.push("Register closed")
+  at = scenario.target - 1
+  if event.is_altered {
+    if scenario.conduct is :remove {
+      _ = entries.remove(at)
+    } else {
+      entries[at] = submissions.falsified(at)
+    }
+  }
+
+  entries[..event.length]
+}
+
+fn expected_last_part(events: [Event], scenario: Scenario) -> Text {
+  for event in events {
+    if reached_by(event, scenario) is none { continue }
+    entries = entries_of(event, scenario)
+    for number in 1..=scenario.submissions.count() {
+      if status_of(number, entries, scenario) is not :broken { continue }
+      at = entries.find_where(entry => tells_against(entry, number, scenario))
+        else panic("none does")
+      return "Proof of a broken receipt\n"
+        + "  The publisher signed a receipt for \"{scenario.submissions.entry(number - 1)}\"\n"
+        + "  and a checkpoint whose entry {at + 1} is \"{entries[at]}\"\n"
+    }
+  }
+
+  "Nobody holds proof of a broken receipt.\n"
+}
+
+test "a report proves a broken receipt exactly when one got through" (
+  draw: Draw,
+  extra_corrupt: Small,
+  extra_readers: Small,
+) {
+  drawn = draw.scenario()
+  scenario = Scenario {
+    ..drawn,
+    corrupt: min(drawn.corrupt + extra_corrupt, drawn.policy.witnesses),
+    readers: 1 + extra_readers,
+    has_receipts: true,
+    is_traced: true,
+  }
+
+  outcome = simulation.run(scenario)
+  expect last_part(describe_outcome(outcome)) == expected_last_part(outcome.events, scenario)
 }

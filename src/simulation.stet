@@ -8,7 +8,7 @@ import ./network { Network }
 import ./nodes { Answer, Node, Nodes, Reaction }
 import ./publisher { Publisher }
 import ./reader { Verdict }
-import ./receipts { Receipts, Status }
+import ./receipts { Breach, Receipts, Status }
 import ./scenario { Scenario }
 
 const ticks_per_round = 10  // Enough for a request and its reply, unless the witness lags.
@@ -53,8 +53,10 @@ pub type Happening =
 // What became of a message about a checkpoint of this length.
 pub data Event { round: Int, length: Size, is_altered: Bool, happening: Happening }
 
-// `statuses` has a list for each reader, with an item for each receipt.
-pub data ReceiptFindings { statuses: List<List<Status>> }
+pub data ReceiptFindings {
+  statuses: List<List<Status>>,  // A list for each reader, with an item for each receipt.
+  breach: Breach?,               // The first that reached a reader or an honest witness.
+}
 
 pub data Outcome {
   nodes: Nodes,
@@ -73,6 +75,7 @@ type Simulation {
   publisher: Publisher,
   network: Network<Message>,
   proofs: Map<Node, Conflict> = Map(),
+  breach: Breach? = none,
   events: List<Event> = [],
 }
   claim @nodes.policy == @scenario.policy and @nodes.dishonest_count() == @scenario.corrupt
@@ -142,7 +145,7 @@ pub fn run(scenario: Scenario) -> Outcome {
   comparison = compare_nodes(simulation.nodes)
   split = find_split(simulation.nodes)
   proof the_end_accuses_nobody(scenario, simulation.nodes, comparison, split)
-  receipts = simulation.publisher.receipts.map(given => judge_receipts(given, simulation.nodes))
+  receipts = simulation.judge_receipts()
   Outcome {
     nodes: simulation.nodes,
     proofs: simulation.proofs,
@@ -155,8 +158,10 @@ pub fn run(scenario: Scenario) -> Outcome {
   }
 }
 
-fn judge_receipts(receipts: Receipts, nodes: Nodes) -> ReceiptFindings {
-  ReceiptFindings { statuses: nodes.readers.map(reader => receipts.judge(reader.latest())) }
+fn Simulation.judge_receipts(self) -> ReceiptFindings? {
+  receipts = try @publisher.receipts
+  statuses = @nodes.readers.map(reader => receipts.judge(reader.latest()))
+  ReceiptFindings { statuses, breach: @breach }
 }
 
 // Dishonest witnesses take no part, since they'd keep back whatever told against the publisher.
@@ -254,6 +259,10 @@ fn Simulation.deliver(edit self, message: Message) {
         keep_first_proof(edit @proofs, :witness(witness), conflict)
       }
 
+      if @nodes.witnesses[witness] is :honest(_) {
+        keep_first_breach(edit @breach, @publisher.receipts, checkpoint)
+      }
+
       @record(checkpoint, :answered(witness, answer))
       if answer is :endorsed(endorsement) { @send(:reply(endorsement, checkpoint)) }
     }
@@ -263,6 +272,7 @@ fn Simulation.deliver(edit self, message: Message) {
     :announcement(reader, certificate) => {
       Reaction { verdict, conflict } = @nodes.show(reader, certificate)
       if conflict is some(found) { keep_first_proof(edit @proofs, :reader(reader), found) }
+      keep_first_breach(edit @breach, @publisher.receipts, certificate.checkpoint)
       @record(certificate.checkpoint, :judged(reader, verdict))
     }
   }
@@ -270,6 +280,11 @@ fn Simulation.deliver(edit self, message: Message) {
 
 fn keep_first_proof(edit proofs: Map<Node, Conflict>, node: Node, conflict: Conflict) {
   if not proofs.has(node) { proofs[node] = conflict }
+}
+
+// This is done as each checkpoint arrives, since a node may keep nothing of one that it refuses.
+fn keep_first_breach(edit breach: Breach?, receipts: Receipts?, checkpoint: Checkpoint) {
+  if breach is none and receipts is some(given) { breach = given.find_breach(checkpoint) }
 }
 
 fn Simulation.record(edit self, checkpoint: Checkpoint, happening: Happening) {

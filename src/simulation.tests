@@ -1,4 +1,4 @@
-import ./helpers { Draw, calm, letters_of, publish, spelled }
+import ./helpers { Draw, calm, letters_of, listing, publish, spelled }
 import ./policy { Policy }
 import ./reader { Certificate }
 import ./report
@@ -337,4 +337,57 @@ test "a reader's receipts go by what it accepted, and not by what it remembers" 
     List.filled(6, :confirmed),
     List.filled(2, Status.confirmed) + List.filled(4, Status.waiting),
   ]
+}
+
+fn with_receipts() -> Simulation {
+  Simulation(Scenario {
+    ..calm(),
+    submissions: :real(["a", "b", "c"]),
+    has_receipts: true,
+    conduct: :split,
+  })
+}
+
+test "a checkpoint that a node refuses and doesn't keep still proves a broken receipt" {
+  // The first two conflict but break nothing, so the node's one proof of a conflict is used up.
+  var simulation = with_receipts()
+  is_for_reader = each(true, false)
+  registers: List<List<Text>> = [["S1: a"], ["S2: b", "S1: a"], ["S3: c", "S1: a"], ["S1: x"]]
+  for entries in registers {
+    checkpoint = listing(entries)
+    simulation.deliver(
+      if is_for_reader {
+        :announcement(0, Certificate { checkpoint, endorsements: [] })
+      } else {
+        :request(0, checkpoint)
+      }
+    )
+  }
+
+  expect simulation.breach?.receipt == "S2: b" and simulation.breach?.index == 0
+}
+
+test "what reaches only a dishonest witness proves no broken receipt" {
+  var simulation = with_receipts()
+  simulation.deliver(:request(6, listing(["S1: x"])))
+  expect simulation.breach is none
+}
+
+test "an honest publisher breaks no receipt, whatever the submissions say" (
+  draw: Draw,
+  texts: List<Text>,
+) {
+  submissions = Submissions.real(
+    texts.first_items(8) + ["S99: a", "Register closed", ": S1", "S1: a", "a", "a"]
+  )
+  scenario = Scenario {
+    ..draw.scenario(),
+    submissions,
+    target: 1,
+    has_receipts: true,
+    conduct: :honest,
+  }
+
+  findings = run(scenario).receipts else panic("there are no receipts")
+  expect findings.breach is none and findings.statuses.all(statuses => not statuses.has(:broken))
 }
