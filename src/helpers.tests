@@ -73,7 +73,7 @@ pub fn Draw.scenario(self) -> Scenario {
     loss: @loss * 10,
     readers: 3,
     submissions: :made_up(target + @after_target),
-    has_receipts: @has_receipts,
+    has_receipts: @has_receipts or @conduct is :omit,
     conduct: @conduct,
     target,
     seed: @seed,

@@ -61,7 +61,7 @@ fn choose_submissions(options: Options) -> Submissions {
 }
 
 fn to_scenario(options: Options, submissions: Submissions) -> Scenario {
-  // Options are refused only if they're unsafe, or name more than there is.
+  // Options are refused only if they're unsafe, name more than there is, or need receipts.
   claim succeeds
     == (options.dishonest < options.witnesses
       and (if options.threshold is some(wanted) {
@@ -69,7 +69,8 @@ fn to_scenario(options: Options, submissions: Submissions) -> Scenario {
       })
       and (options.corrupt else 0) <= options.witnesses
       and (options.lagging else 0) <= options.witnesses
-      and (options.target else 1) <= submissions.count())
+      and (options.target else 1) <= submissions.count()
+      and (options.receipts or options.publisher is not :omit))
 
   // Readers require what was asked for, or else the lowest threshold that's safe.
   claim if succeeds {
@@ -96,6 +97,10 @@ fn to_scenario(options: Options, submissions: Submissions) -> Scenario {
   }
 
   conduct = options.publisher
+  if conduct is :omit and not options.receipts {
+    fail Invalid { reason: "--publisher omit needs --receipts" }
+  }
+
   is_traced = options.trace
   Scenario {
     policy,

@@ -717,3 +717,112 @@ test "a split between readers exits with 1, even with a broken receipt" with sce
     expect run_command(arguments) == CommandResult { exit_code: 1, stdout: expected }
   })
 }
+
+test "an omitted submission breaks its receipt, though another says the same" with scenarios {
+  arguments = "--submissions submissions.txt --receipts --witnesses 4 --dishonest 1"
+    + " --publisher omit --loss 0"
+  file =
+    "Leave Ashford in the North\nKeep Elm Park whole\nMove the line east\nKeep Elm Park whole\n"
+  expected = """
+    Readers require endorsements from 3 of 4 witnesses, which is safe if no more than 1 of them lie.
+    Publisher: gives a receipt for S2, and never publishes it
+    Dishonest witnesses: 4
+    Lagging witnesses: 1
+    Messages: 69 sent, 0 lost
+
+    Reader 1 accepted 4 checkpoints
+      length 1, endorsed by 2, 3, 4
+        1. S1: Leave Ashford in the North
+      length 2, endorsed by 2, 3, 4
+        2. S3: Move the line east
+      length 3, endorsed by 2, 3, 4
+        3. S4: Keep Elm Park whole
+      length 4, endorsed by 2, 3, 4
+        4. Register closed
+      Receipts confirmed: S1, S3 to S4
+      Receipts broken: S2
+      Receipts waiting: none
+
+    Reader 2 accepted 4 checkpoints
+      length 1, endorsed by 2, 3, 4
+        1. S1: Leave Ashford in the North
+      length 2, endorsed by 2, 3, 4
+        2. S3: Move the line east
+      length 3, endorsed by 2, 3, 4
+        3. S4: Keep Elm Park whole
+      length 4, endorsed by 2, 3, 4
+        4. Register closed
+      Receipts confirmed: S1, S3 to S4
+      Receipts broken: S2
+      Receipts waiting: none
+
+    Nobody holds proof of conflicting histories.
+
+    All accepted checkpoints are on one history.
+
+    Proof of a broken receipt
+      The publisher signed a receipt for "S2: Keep Elm Park whole"
+      and a checkpoint whose entry 2 is "S3: Move the line east"
+
+    """
+  with_tool(() => {
+    write_file("submissions.txt", file)
+    expect run_command(arguments) == CommandResult { exit_code: 4, stdout: expected }
+  })
+}
+
+test "the closing entry breaks the receipt for an omitted last submission" with scenarios {
+  arguments = "--receipts --witnesses 4 --dishonest 1 --publisher omit --entries 3 --target 3"
+    + " --readers 1 --loss 0"
+  expected = """
+    Readers require endorsements from 3 of 4 witnesses, which is safe if no more than 1 of them lie.
+    Publisher: gives a receipt for S3, and never publishes it
+    Dishonest witnesses: 4
+    Lagging witnesses: 1
+    Messages: 43 sent, 0 lost
+
+    Reader 1 accepted 3 checkpoints
+      length 1, endorsed by 2, 3, 4
+        1. S1: Keep Ashford in the North district
+      length 2, endorsed by 2, 3, 4
+        2. S2: Keep Birch Vale in the South district
+      length 3, endorsed by 2, 3, 4
+        3. Register closed
+      Receipts confirmed: S1 to S2
+      Receipts broken: S3
+      Receipts waiting: none
+
+    Nobody holds proof of conflicting histories.
+
+    All accepted checkpoints are on one history.
+
+    Proof of a broken receipt
+      The publisher signed a receipt for "S3: Keep Cold Harbour in the Central district"
+      and a checkpoint whose entry 3 is "Register closed"
+
+    """
+  with_tool(() => {
+    expect run_command(arguments) == CommandResult { exit_code: 4, stdout: expected }
+  })
+}
+
+test "omitting the only submission leaves just the closing entry" with scenarios {
+  expected = """
+      length 1, endorsed by 1
+        1. Register closed
+      Receipts confirmed: none
+      Receipts broken: S1
+      Receipts waiting: none
+
+    """
+  with_tool(() => {
+    result = run_command("--receipts --publisher omit --entries 1 --witnesses 1 --dishonest 0")
+    expect result.exit_code == 4 and result.stdout.contains(expected)
+  })
+}
+
+test "omit is refused without receipts" with scenarios {
+  with_tool(() => {
+    expect run_command("--publisher omit") == refused("--publisher omit needs --receipts")
+  })
+}

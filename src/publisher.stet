@@ -22,8 +22,11 @@ pub type Publisher {
   round: Size = 0,
   last_heard: Map<Int, Endorsement> = Map(),  // By witness.
 }
-  claim @original.register.size == @scenario.true_length()
-  claim every index, entry in @original.register.value { entry == @scenario.true_entry(index) }
+  claim if @scenario.conduct is not :omit {
+    @original.register.size == @scenario.true_length()
+      and every index, entry in @original.register.value { entry == @scenario.true_entry(index) }
+  }
+
   claim if @scenario.conduct is :honest { @altered.register.value == @original.register.value }
 
 pub spec fn are_true(messages: [Message], scenario: Scenario) -> Bool {
@@ -34,21 +37,23 @@ pub fn Publisher.new(scenario: Scenario) -> Publisher {
   claim result.scenario == scenario
 
   submissions = scenario.submissions
-  original = History(List.filled_by(scenario.true_length(), index => scenario.true_entry(index)))
+  truth = History(List.filled_by(scenario.true_length(), index => scenario.true_entry(index)))
   receipts: Receipts? = if scenario.has_receipts {
-    Receipts(original.checkpoint(submissions.count()))
+    Receipts(truth.checkpoint(submissions.count()))
   } else {
     none
   }
 
-  var altered = copy original.register.value
+  var altered = copy truth.register.value
   index = scenario.target - 1
   match scenario.conduct {
     :honest => {}
     :rewrite | :split => altered[index] = submissions.falsified(index)
-    :remove => { _ = altered.remove(index) }
+    :remove | :omit => { _ = altered.remove(index) }
   }
 
+  // To omit is to publish the shorter register from the start, so it's the only version.
+  original = if scenario.conduct is :omit { History(altered) } else { truth }
   Publisher { scenario, receipts, original, altered: History(altered) }
 }
 
@@ -103,7 +108,7 @@ fn Publisher.current(self, version: Version) -> Checkpoint {
 
 fn Publisher.has_tampered(self) -> Bool {
   match @scenario.conduct {
-    :honest => false
+    :honest | :omit => false
     :rewrite | :remove => @round >= @scenario.target + rounds_before_tampering
     :split => @round >= @scenario.target
   }

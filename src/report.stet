@@ -32,6 +32,7 @@ fn describe_conduct(scenario: Scenario) -> Text {
     :split if not split_has_audience(scenario) =>
       "honest, since a split would have nobody to deceive"
     :split => "shows different nodes two versions of entry {scenario.target}"
+    :omit => "gives a receipt for S{scenario.target}, and never publishes it"
   }
 }
 

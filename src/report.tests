@@ -86,7 +86,9 @@ fn differs_from_honest(scenario: Scenario) -> Bool {
 }
 
 test "the heading calls the publisher honest exactly when it acts as an honest one does" {
-  base = Scenario { ..calm(), conduct: each(Conduct.all), readers: each(1, 2), target: each(1, 6) }
+  conduct = each(Conduct.all)
+  has_receipts = each(false, true) or conduct is :omit
+  base = Scenario { ..calm(), has_receipts, conduct, readers: each(1, 2), target: each(1, 6) }
   for witnesses in 1..=4 {
     for threshold in witnesses / 2 + 1..=witnesses {
       for corrupt in 0..=witnesses {
@@ -455,8 +457,8 @@ fn entries_of(event: Event, scenario: Scenario) -> List<Text> {
   var entries = List.filled_by(submissions.count(), index => submissions.entry(index))
   entries.push("Register closed")
   at = scenario.target - 1
-  if event.is_altered {
-    if scenario.conduct is :remove {
+  if event.is_altered or scenario.conduct is :omit {
+    if scenario.conduct is :remove | :omit {
       _ = entries.remove(at)
     } else {
       entries[at] = submissions.falsified(at)

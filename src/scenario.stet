@@ -13,6 +13,7 @@ pub type Conduct =
   | rewrite  // Publishes it, and later changes it.
   | remove   // Publishes it, and later drops it.
   | split    // Shows it to some nodes, and a changed one to the others.
+  | omit     // Gives a receipt for it, and never publishes it.
 
 pub data Scenario {
   policy: Policy,
@@ -31,6 +32,7 @@ pub data Scenario {
   where corrupt <= policy.witnesses
     and lagging <= policy.witnesses
     and target <= submissions.count()
+    and (has_receipts or conduct is not :omit)
 
 // The true register has each submission and then, if there are receipts, the closing entry.
 pub fn Scenario.true_length(self) -> Int {

@@ -98,9 +98,13 @@ test "the publisher keeps asking for ten rounds after its last entry" {
   }
 }
 
-fn true_register(scenario: Scenario) -> List<Text> {
+// What the publisher sends until it tampers.
+fn original_register(scenario: Scenario) -> List<Text> {
   closing: List<Text> = if scenario.has_receipts { ["Register closed"] } else { [] }
-  List.filled_by(scenario.submissions.count(), index => scenario.submissions.entry(index)) + closing
+  var entries =
+    List.filled_by(scenario.submissions.count(), index => scenario.submissions.entry(index))
+  if scenario.conduct is :omit { _ = entries.remove(scenario.target - 1) }
+  entries + closing
 }
 
 test "the trace has what each node really signed and accepted" (draw: Draw) {
@@ -115,7 +119,7 @@ test "the trace has what each node really signed and accepted" (draw: Draw) {
     }
   }
 
-  register = true_register(scenario)
+  register = original_register(scenario)
   expect signed == outcome.nodes.signatures.records.map(record => {
     entries = record.checkpoint.entries()
     (record.witness, record.checkpoint.length, entries != register[..entries.size])
@@ -194,7 +198,7 @@ fn Model.expect_same(self, nodes: Nodes, proofs: Map<Node, Conflict>) {
 
 test "the proofs are each node's first in the trace, in that order" (draw: Draw) {
   scenario = Scenario { ..draw.scenario(), is_traced: true }
-  original = true_register(scenario)
+  original = original_register(scenario)
   at = scenario.target - 1
   changed: List<Text> = if scenario.conduct is :remove {
     []
@@ -313,7 +317,7 @@ test "in any run, accepted checkpoints agree and proofs name the target" (draw: 
   var conflicts = outcome.proofs.values()
   if outcome.comparison is some(comparison) { conflicts.push(comparison.conflict) }
   expect conflicts.all(
-    conflict => draw.conduct is not :honest and conflict.index == scenario.target - 1
+    conflict => draw.conduct is not :honest | :omit and conflict.index == scenario.target - 1
   )
 }
 
@@ -325,8 +329,15 @@ fn outline_of(scenario: Scenario) -> List<Text> {
 test "with receipts, the network runs as for a register that's one entry longer" (draw: Draw) {
   scenario = Scenario { ..draw.scenario(), has_receipts: true }
   longer = Submissions.made_up(scenario.submissions.count() + 1)
-  expect outline_of(scenario)
-    == outline_of(Scenario { ..scenario, submissions: longer, has_receipts: false })
+
+  // An omission makes it one shorter again, and is otherwise honest.
+  plain = if scenario.conduct is :omit {
+    Scenario { ..scenario, has_receipts: false, conduct: :honest }
+  } else {
+    Scenario { ..scenario, submissions: longer, has_receipts: false }
+  }
+
+  expect outline_of(scenario) == outline_of(plain)
 }
 
 test "a reader's receipts go by what it accepted, and not by what it remembers" {
