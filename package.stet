@@ -8,4 +8,5 @@ limits src/main.stet
   only src/history may use src/checkpoint.Checkpoint.sign
   only src/publisher may use src/history.stet
   only src/simulation may use src/publisher.Publisher.new
+  only src/publisher may use src/receipts.Receipts.new
   only src/nodes may use src/signatures.Signatures.sign

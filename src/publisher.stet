@@ -8,6 +8,7 @@ import ./reader { Certificate }
 import ./receipts { Receipts }
 import ./scenario { Scenario }
 import ./signatures { Endorsement }
+import ./submissions { Submissions }
 
 // An entry is on show for this many rounds before it's rewritten or removed.
 const rounds_before_tampering = 2
@@ -28,6 +29,14 @@ pub type Publisher {
   }
 
   claim if @scenario.conduct is :honest { @altered.register.value == @original.register.value }
+  claim (@receipts is not none) == @scenario.has_receipts
+  claim if @receipts is some(receipts) { are_for(receipts, @scenario.submissions) }
+
+// There's one for each submission, with its true entry.
+pub spec fn are_for(receipts: Receipts, submissions: Submissions) -> Bool {
+  receipts.entries().size == submissions.count()
+    and every index, entry in receipts.entries() { entry == submissions.entry(index) }
+}
 
 pub spec fn are_true(messages: [Message], scenario: Scenario) -> Bool {
   every message in messages { scenario.is_true(message.checkpoint()) }
@@ -59,7 +68,7 @@ pub fn Publisher.new(scenario: Scenario) -> Publisher {
 
 // Each round also repeats whatever may have been lost.
 pub fn Publisher.start_round(edit self) -> List<Message> {
-  claim @scenario == old @scenario
+  claim @scenario == old @scenario and @receipts == old @receipts
   claim if @scenario.conduct is :honest { are_true(result, @scenario) }
 
   @round += 1
@@ -75,7 +84,7 @@ pub fn Publisher.receive(
   endorsement: Endorsement,
   checkpoint: Checkpoint,
 ) -> List<Message> {
-  claim @scenario == old @scenario
+  claim @scenario == old @scenario and @receipts == old @receipts
   claim if @scenario.conduct is :honest { are_true(result, @scenario) }
 
   @last_heard[endorsement.witness] = endorsement
@@ -102,6 +111,8 @@ fn Publisher.history(self, version: Version) -> read History {
 }
 
 fn Publisher.current(self, version: Version) -> Checkpoint {
+  claim if @scenario.conduct is :honest { @scenario.is_true(result) }
+
   removed = if version is :altered and @scenario.conduct is :remove { 1 } else { 0 }
   @history(version).checkpoint(min(@round, @length()) - removed)
 }
@@ -140,6 +151,8 @@ fn Publisher.is_sent_to_witness(self, version: Version, witness: Size) -> Bool {
 }
 
 fn Publisher.requests(self, version: Version) -> List<Message> {
+  claim if @scenario.conduct is :honest { are_true(result, @scenario) }
+
   checkpoint = @current(version)
   var messages = List<Message>()
   for witness in 0..@scenario.policy.witnesses {
@@ -153,6 +166,8 @@ fn Publisher.requests(self, version: Version) -> List<Message> {
 }
 
 fn Publisher.announcements(self, version: Version) -> List<Message> {
+  claim if @scenario.conduct is :honest { are_true(result, @scenario) }
+
   best = @history(version).best else return []
   @announce(version, best)
 }

@@ -49,6 +49,10 @@ pub spec fn Reader.agrees_with(self, other: Reader) -> Bool {
   }
 }
 
+pub spec fn Reader.has_accepted(self, entry: Str) -> Bool {
+  any acceptance in @accepted { acceptance.checkpoint.entries().has(entry) }
+}
+
 pub type Verdict = accepted | already_held | too_few(endorsers: Size) | refused(Objection)
 
 // The verdict is the one that a reader who holds `held` owes to this certificate.

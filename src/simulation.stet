@@ -1,15 +1,17 @@
 // Carries messages between the publisher and the other nodes, round by round.
-part proofs/honesty
+part proofs/honesty, proofs/receipts
 
 import ./audit { Split, find_disagreement, find_split }
 import ./checkpoint { Checkpoint, Conflict, agree, extends }
+import ./entry { closing_entry }
 import ./message { Message }
 import ./network { Network }
 import ./nodes { Answer, Node, Nodes, Reaction }
-import ./publisher { Publisher }
-import ./reader { Verdict }
-import ./receipts { Breach, Receipts, Status }
+import ./publisher { Publisher, are_for }
+import ./reader { Reader, Verdict }
+import ./receipts { Breach, Receipts, Status, is_broken }
 import ./scenario { Scenario }
+import ./submissions { Submissions }
 
 const ticks_per_round = 10  // Enough for a request and its reply, unless the witness lags.
 
@@ -88,6 +90,15 @@ type Simulation {
       or (held_by(@nodes, sighting.node) is some(held) and extends(held, sighting.checkpoint))
   }
 
+  // No broken receipt is overlooked, and the proof of one is made of what really got through.
+  claim if @publisher.receipts is some(receipts) {
+    if @breach is some(breach) {
+      receipts.entries().has(breach.receipt) and has_arrived(breach.checkpoint, @nodes)
+    } else {
+      every sighting in @nodes.sightings { receipts.are_unbroken_by(sighting.checkpoint) }
+    }
+  }
+
 fn Simulation.new(scenario: Scenario) -> Simulation {
   claim result.scenario == scenario
 
@@ -137,6 +148,18 @@ pub fn run(scenario: Scenario) -> Outcome {
       }
   }
 
+  // Each reader is told the truth about each receipt, and so is the public about broken ones.
+  claim (result.receipts is not none) == scenario.has_receipts
+  claim if result.receipts is some(findings) {
+    lists_truly(findings.statuses, result.nodes.readers, scenario.submissions)
+      and accuses_justly(findings.breach, result.nodes, scenario.submissions)
+  }
+
+  // An honest publisher is never said to have broken a receipt.
+  claim if scenario.conduct is :honest and result.receipts is some(findings) {
+    findings.breach is none and every statuses in findings.statuses { not statuses.has(:broken) }
+  }
+
   var simulation = Simulation(scenario)
   rounds = simulation.publisher.length() + closing_rounds
   for round in 1..=rounds { simulation.play_round(round) }
@@ -159,7 +182,26 @@ pub fn run(scenario: Scenario) -> Outcome {
 }
 
 fn Simulation.judge_receipts(self) -> ReceiptFindings? {
+  claim (result is not none) == @scenario.has_receipts
+  claim if result is some(findings) {
+    lists_truly(findings.statuses, @nodes.readers, @scenario.submissions)
+  }
+
+  claim if result is some(findings) {
+    accuses_justly(findings.breach, @nodes, @scenario.submissions)
+  }
+
+  claim if @scenario.conduct is :honest and result is some(findings) {
+    findings.breach is none and every statuses in findings.statuses { not statuses.has(:broken) }
+  }
+
   receipts = try @publisher.receipts
+  prove every checkpoint: Checkpoint {
+    if @scenario.is_true(checkpoint) { receipts.are_unbroken_by(checkpoint) }
+  } by {
+    the_truth_breaks_no_receipt(@scenario, receipts, checkpoint)
+  }
+
   statuses = @nodes.readers.map(reader => receipts.judge(reader.latest()))
   ReceiptFindings { statuses, breach: @breach }
 }

@@ -1,5 +1,5 @@
 // The public submissions that fill the register.
-import ./entry { with_reference }
+import ./entry { closing_entry, reference_of, with_reference }
 import ./scenario { Count }
 
 const places: List<Text> = ["Ashford", "Birch Vale", "Cold Harbour", "Dunmore", "Elm Park"]
@@ -39,6 +39,7 @@ pub fn Submissions.count(self) -> Count {
 // Each has its own reference, so no two are the same.
 pub fn Submissions.entry(self, index: Size) -> Text {
   require index < @count()
+  claim reference_of(result) == index + 1 and result != closing_entry
 
   with_reference(index, match self {
     :made_up(_) => worded(index, "Keep", "in")

@@ -16,6 +16,7 @@ spec fn Simulation.is_untainted(self) -> Bool {
   holds_only_the_truth(@nodes, @scenario)
     and (every message in @network.messages() { @scenario.is_true(message.checkpoint()) })
     and @proofs.is_empty()
+    and if @breach is some(breach) { @scenario.is_true(breach.checkpoint) }
 }
 
 proof fn the_end_accuses_nobody(
@@ -26,4 +27,14 @@ proof fn the_end_accuses_nobody(
 ) {
   require comparison == compare_nodes(nodes), split == find_split(nodes)
   claim if holds_only_the_truth(nodes, scenario) { comparison is none and split is none }
+}
+
+// Each true entry has the reference of its place, so those before a receipt's place are all lower.
+proof fn the_truth_breaks_no_receipt(
+  scenario: Scenario,
+  receipts: Receipts,
+  checkpoint: Checkpoint,
+) {
+  require are_for(receipts, scenario.submissions)
+  claim if scenario.is_true(checkpoint) { receipts.are_unbroken_by(checkpoint) }
 }
