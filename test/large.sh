@@ -19,3 +19,16 @@ code=0
 "$PROGRAM" $crowd --corrupt 334 > out || code=$?
 [ "$code" = 1 ]
 grep -qx 'READERS 1 AND 2 ACCEPTED CONFLICTING HISTORIES' out
+
+# So does a file of one-sentence submissions, with receipts.
+seq 10000 | sed 's/.*/Please keep parish & in one district with the villages that share its school./' \
+  > letters
+timeout 60 "$PROGRAM" --submissions letters --receipts --publisher honest > out
+[ "$(grep -cx '  Receipts confirmed: S1 to S10000' out)" = 2 ]
+grep -qx 'Nobody holds proof of a broken receipt.' out
+
+code=0
+timeout 60 "$PROGRAM" --submissions letters --receipts --publisher omit --target 9999 > out || code=$?
+[ "$code" = 4 ]
+[ "$(grep -cx '  Receipts confirmed: S1 to S9998, S10000' out)" = 2 ]
+grep -q '^  and a checkpoint whose entry 9999 is "S10000: ' out
