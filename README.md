@@ -4,7 +4,8 @@ Simulates a boundary commission's growing register. Its publisher sends checkpoi
 to some length) to witnesses, who endorse only extensions of what they last endorsed. Readers accept
 a checkpoint only with enough endorsements, but one that they refuse still counts as evidence. The
 command plays a dishonest publisher, lagging witnesses and lost messages, and prints the accepted
-checkpoints and any proof of conflicting histories.
+checkpoints and any proof of conflicting histories. It can also play your own submissions, and show
+by receipts whether each one got in.
 
 With `n` witnesses, of whom `f` may be dishonest, the threshold has to be above `(n + f) / 2`. Any
 two groups of that size then share an honest witness, who won't endorse two histories.
@@ -29,10 +30,36 @@ options. The last example goes beyond the guarantee, and ends with:
       More witnesses are dishonest than was stated. These endorsed both: 5, 6, 7
 
 It exits with 0 if all accepted checkpoints are on one history, even if the publisher was caught
-cheating, with 1 if they aren't, with 2 if the options are refused, and with 3 if output was lost.
+cheating, with 1 if they aren't, with 2 if the options or the file are refused, and with 3 if output
+was lost. It exits with 4 in place of 0 if a reader's listing has a broken receipt.
 
 There's no cryptography. The simulator records what each witness signs, and an endorsement counts
-only if it matches that record. Only the publisher's code may create a checkpoint that has entries.
+only if it matches that record. Only the publisher's code may create a checkpoint that has entries, or
+a receipt.
+
+## Submissions and receipts
+
+    tmp/main --submissions letters.txt                              # UTF-8, one on each line
+    tmp/main --submissions letters.txt --receipts --publisher omit  # one is never published
+
+Submission K becomes the entry `SK: TEXT`. Empty lines are skipped, and a control character other
+than a tab is refused. The program reads no other file.
+
+With `--receipts`, the publisher signs a receipt for each submission, real or made up, and ends the
+register with `Register closed`. Each reader's listing then ends like this:
+
+      Receipts confirmed: S1, S3 to S4
+      Receipts broken: S2
+      Receipts waiting: none
+
+A receipt is confirmed if the reader's last accepted checkpoint has that very entry. Otherwise it's
+broken if that checkpoint has the same reference, a higher one or the closing entry, and waiting if
+it has none of those. If a checkpoint that breaks a receipt reached any reader or honest witness,
+even one who refused it, the report ends with a proof:
+
+    Proof of a broken receipt
+      The publisher signed a receipt for "S2: Keep Elm Park whole"
+      and a checkpoint whose entry 2 is "S3: Move the line east"
 
 ## What's proved
 
@@ -66,31 +93,48 @@ These hold for any number of nodes, whatever the publisher sends and whatever th
 - If readers did accept conflicting histories, that's found, and two such readers are named. Every
   witness that's blamed signed both checkpoints, and is dishonest.
 
+These hold for every run with receipts, whatever the submissions say (src/proofs/receipts.stet):
+
+- Each reader has a status for each submission's true entry. It's confirmed exactly when that reader
+  ever accepted a checkpoint with that very entry, and broken exactly when the last that it accepted
+  breaks the receipt. A reader who accepted the closing entry has none waiting.
+- The run ends with proof of a broken receipt exactly when a checkpoint that breaks one has reached
+  a reader or an honest witness. The proof has such a checkpoint and a receipt that was really
+  given, and names the first entry that breaks it.
+- No submission's entry can pass for the closing entry, or for one with another reference.
+
 "Nobody holds proof" doesn't mean that the publisher was honest. Only one of its versions may
-have got through, or it may have dropped just the last entry, which looks like a late checkpoint.
+have got through. Dropping just the last entry looks like a late checkpoint, and only receipts catch
+that, or an omission, once a checkpoint with a later entry gets through.
 
 This holds for every run with an honest publisher, whatever the loss, the lag and the number of
 dishonest witnesses:
 
-- Nobody ends up with a proof against that publisher, and readers accept only the true submissions,
-  in order (`run` in src/simulation.stet).
+- Nobody ends up with a proof against that publisher, no reader has a broken receipt, and readers
+  accept only the true submissions, in order, and then any closing entry (`run` in
+  src/simulation.stet). That each entry has its own submission's words is only tested.
 
-The proofs begin after the command line has been read, and stop before the results are put into
-words. They're about runs that finish, so they don't rule out a panic or running out of memory.
+The proofs begin after the command line and the file have been read, and stop before the results are
+put into words. They're about runs that finish, so they don't rule out a panic or running out of
+memory.
 
 ## What's checked at run time
 
 A run would panic if a message were addressed to a node that doesn't exist, a checkpoint were longer
-than its register, a number overflowed, or a split named a reader who had accepted nothing. No
-options are known to cause any of those.
+than its register, a number overflowed, a split named a reader who had accepted nothing, or no entry
+could be found to break a broken receipt. No options are known to cause any of those.
 
 ## What's only tested
 
-- The printed report and trace, with the warning about silent witnesses. Their lines are compared
-  with examples, and the reports of generated runs are read back and compared with what the nodes
-  hold and what the witnesses signed.
-- The reading of options, that those about lag, loss, the seed, the readers and the publisher reach
-  the run, and the exit codes.
+- The printed report and trace, with the warning about silent witnesses and the ranges of receipts.
+  Their lines are compared with examples, and the reports of generated runs are read back and
+  compared with what the nodes hold and what the witnesses signed.
+- The reading of options and of the file, that the submissions and the options about lag, loss, the
+  seed, the readers, receipts and the publisher reach the run, and the exit codes.
+- That with receipts the network runs as it does for a register that's one entry longer, and that
+  `omit` acts as an honest publisher of the shorter one.
+- That the proof of a broken receipt is from the first such checkpoint to arrive, and is for the
+  lowest receipt that it breaks.
 - That each lower threshold really can be beaten: by a search for up to 12 witnesses, and by playing
   the attack on those above half, for up to 8.
 - That an honest publisher's whole register gets accepted despite any lag with no loss, or a short
@@ -100,6 +144,8 @@ options are known to cause any of those.
 - That a run's results include every proof that was kept, and that the comparison at the end goes
   through the readers before the witnesses.
 
-The rules are in src/witness.stet, src/reader.stet and src/policy.stet. Histories are compared entry
-by entry, so a run's time grows with the square of `--entries`: 10,000 take about 5 seconds, and
-60,000 about 3 minutes, which is the practical limit. More witnesses or readers multiply that.
+The rules are in src/witness.stet, src/reader.stet, src/policy.stet and src/receipts.stet. Histories
+are compared entry by entry, so a run's time grows with the square of the number of submissions:
+10,000 take about 5 seconds, and 60,000 about 3 minutes, which is the practical limit. More
+witnesses or readers multiply that. With receipts, 10,000 sentences of 200 letters take about as
+long, or twice as long if one of the last is omitted.

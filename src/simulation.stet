@@ -196,6 +196,8 @@ fn Simulation.judge_receipts(self) -> ReceiptFindings? {
   }
 
   receipts = try @publisher.receipts
+
+  // An honest publisher sends only true checkpoints, and those break nothing.
   prove every checkpoint: Checkpoint {
     if @scenario.is_true(checkpoint) { receipts.are_unbroken_by(checkpoint) }
   } by {
