@@ -1,9 +1,10 @@
 # Notes
 
 ## Open questions
-- Should a submission be refused for a mark that changes the direction of text, or for Unicode's
-  line and paragraph separators? They can disturb how a report looks, but they aren't control
-  characters, and Arabic or Hebrew text may need the marks. For now they're published as they are.
+- With `--excerpt`, is it right for a proof to quote its two entries whole when their excerpts would
+  be the same? The ticket shortens every long submission. But `rewrite` and `split` alter a real one
+  at its end, so the proof would show the same words twice, against rules 5, 8 and 11. For now those
+  rules win, though such a proof has two long lines. It could instead quote just where they differ.
 
 ## Rules that must always hold
 1. While no more witnesses are dishonest than was stated, any two checkpoints that readers accept
@@ -26,6 +27,9 @@
     gives a proof.
 12. An honest publisher is never said to have broken a receipt, whatever the submissions say, and
     whatever is lost or late.
+13. `--excerpt` changes only how entries are printed. The checkpoints that are accepted, the status
+    of each receipt, the trace and the exit code are the same as without it.
+14. A shortened entry always keeps its whole reference, and never has half a character.
 
 ## Other rules
 - A threshold that silent witnesses could block is allowed. Let K be the witnesses, less the
@@ -64,7 +68,8 @@
 - `--submissions` is refused with `--entries`, or if the file is unreadable, isn't UTF-8, has no
   submissions, or has one with a control character other than a tab. Those are U+0000 to U+001F and
   U+007F to U+009F, so they include a carriage return inside a line. The message names the first
-  such line, counting every line.
+  such line, counting every line. Marks that change the direction of text, and Unicode's line and
+  paragraph separators, are allowed and published as they are.
 - With `--receipts`, the publisher signs a receipt for each submission's true entry, which takes no
   message. Every version of the register then ends with `Register closed`, which is an entry like
   any other, but has no receipt. `--target` and its default count only submissions.
@@ -78,6 +83,12 @@
   one. It's from the first checkpoint that broke a receipt and reached a reader or an honest
   witness, even one who refused it. It names the lowest such receipt, and the first entry that
   breaks it.
+- With `--excerpt N`, a submission whose text has more than N code points is printed as its `SK: `,
+  exactly the first N, even if the last is a space, and `...`, all inside any quotation marks. The
+  ` (amended)` of an altered one counts as text. The closing entry is printed whole. N is a whole
+  number of at least 1, and like every option's number it has to fit in 64 bits, with a sign.
+- If the two entries that a proof quotes would have the same excerpt, that proof prints both whole.
+  That goes for a conflict and for a broken receipt. A reader's listing is shortened all the same.
 - A run of 10,000 entries takes only seconds, even if they're one-sentence submissions from a file,
   with receipts. That's fast enough, and README.md gives the limit.
 - No number of witnesses, readers or entries is refused for its size. A run that's refused more
