@@ -16,3 +16,15 @@ pub fn reference_of(entry: Str) -> Int? {
   digits = try label.strip_prefix("S")
   digits.to_int()
 }
+
+// How many characters of a submission's text to print. A character is a code point.
+pub type ExcerptLength = Int where it >= 1
+
+// The entry as it's printed. With no length, that's all of it.
+pub fn excerpt(entry: Str, length: ExcerptLength?) -> Text {
+  claim if length is none or entry == closing_entry { result == entry }
+
+  kept = length else return entry
+  (label, some(text)) = entry.cut_text(": ") else return entry
+  if text.char_count() <= kept { entry } else { "{label}: {text.first_chars(kept)}..." }
+}

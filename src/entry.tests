@@ -5,3 +5,30 @@ test reference_of {
   "S3: Register closed"        => 3
   "Register closed"            => none
 }
+
+test excerpt {
+  "S2: Keep Elm Park whole", none => "S2: Keep Elm Park whole"
+  "S2: Keep Elm Park whole", 12   => "S2: Keep Elm Par..."
+  "S2: Keep Elm Park whole", 5    => "S2: Keep ..."
+  "S3: Keep Ashford", 12          => "S3: Keep Ashford"
+  "S4: Keep Ashford!", 12         => "S4: Keep Ashford..."
+  "S10000: No", 1                 => "S10000: N..."
+  "S5: S9: Keep it", 2            => "S5: S9..."
+  "S1: Dŷ 🙏🙏", 4                => "S1: Dŷ 🙏..."
+  "S1: Dŷ 🙏🙏", 5                => "S1: Dŷ 🙏🙏"
+  "S1: Dy\u{302} Croes", 2        => "S1: Dy..."
+  "S6: Register closed", 1        => "S6: R..."
+  "Register closed", 1            => "Register closed"
+}
+
+test "an excerpt has the whole reference, and then whole characters" (index: u32, text: Text) {
+  entry = with_reference(index, text)
+  characters = text.char_list()
+  var opening = "S{Int(index) + 1}: "
+  for at, character in characters {
+    opening.push_char(character)
+    expect excerpt(entry, at + 1) == if at + 1 < characters.size { "{opening}..." } else { entry }
+  }
+
+  expect excerpt(entry, Int.max_value()) == entry
+}

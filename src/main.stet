@@ -2,6 +2,7 @@
 import cli
 import io
 import system
+import ./entry { ExcerptLength }
 import ./network { Percent }
 import ./policy { Policy, Refusal }
 import ./report
@@ -28,6 +29,7 @@ data Options {
   target: Count?,  // the entry that it tampers with (default: the middle one)
   seed: Int = 1,  // the same seed repeats a run
   trace: Bool,  // also print each decision and each lost message
+  excerpt: ExcerptLength?,  // print only the first N characters of each longer submission
 }
 
 Options is cli.Cli { publisher as "--publisher" }
@@ -135,7 +137,7 @@ fn main() -> u8 {
   io.with_stdout(add => {
     add(report.describe_scenario(scenario))
     for event in outcome.events { add(report.describe_event(event)) }
-    add(report.describe_outcome(outcome))
+    add(report.describe_outcome(outcome, options.excerpt))
   }) catch e {
     return io.report(3, "witnesses: the output is incomplete: {e}")
   }

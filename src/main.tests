@@ -826,3 +826,105 @@ test "omit is refused without receipts" with scenarios {
     expect run_command("--publisher omit") == refused("--publisher omit needs --receipts")
   })
 }
+
+test "--excerpt shortens only the submissions that are longer" with scenarios {
+  arguments = "--submissions letters.txt --witnesses 1 --dishonest 0 --loss 0 --readers 1"
+    + " --publisher honest --excerpt 12"
+  file = """
+    No change
+    Keep Elm Park whole
+    Keep Ashford
+    Keep Ashford!
+    Please move the line east
+
+    """
+  expected = """
+    Readers require endorsements from 1 of 1 witnesses, which is safe if no more than 0 of them lie.
+    Publisher: honest
+    Dishonest witnesses: none
+    Lagging witnesses: none
+    Messages: 29 sent, 0 lost
+
+    Reader 1 accepted 5 checkpoints
+      length 1, endorsed by 1
+        1. S1: No change
+      length 2, endorsed by 1
+        2. S2: Keep Elm Par...
+      length 3, endorsed by 1
+        3. S3: Keep Ashford
+      length 4, endorsed by 1
+        4. S4: Keep Ashford...
+      length 5, endorsed by 1
+        5. S5: Please move ...
+
+    Nobody holds proof of conflicting histories.
+
+    All accepted checkpoints are on one history.
+
+    """
+  with_tool(() => {
+    write_file("letters.txt", file)
+    expect run_command(arguments) == CommandResult { stdout: expected }
+  })
+}
+
+test "an excerpt counts code points, and leaves the closing entry whole" with scenarios {
+  arguments = "--submissions letters.txt --receipts --witnesses 1 --dishonest 0 --loss 0"
+    + " --readers 1 --publisher honest --excerpt 9"
+  file = """
+    Cadwch Dŷ Croes yn gyfan
+    Thanks! 🙏🙏🙏
+    Re: ward 5: leave it
+    Dŷ Croes!
+    S9: Keep it as it is
+    Register closed
+
+    """
+  expected = """
+    Readers require endorsements from 1 of 1 witnesses, which is safe if no more than 0 of them lie.
+    Publisher: honest
+    Dishonest witnesses: none
+    Lagging witnesses: none
+    Messages: 37 sent, 0 lost
+
+    Reader 1 accepted 7 checkpoints
+      length 1, endorsed by 1
+        1. S1: Cadwch Dŷ...
+      length 2, endorsed by 1
+        2. S2: Thanks! 🙏...
+      length 3, endorsed by 1
+        3. S3: Re: ward ...
+      length 4, endorsed by 1
+        4. S4: Dŷ Croes!
+      length 5, endorsed by 1
+        5. S5: S9: Keep ...
+      length 6, endorsed by 1
+        6. S6: Register ...
+      length 7, endorsed by 1
+        7. Register closed
+      Receipts confirmed: S1 to S6
+      Receipts broken: none
+      Receipts waiting: none
+
+    Nobody holds proof of conflicting histories.
+
+    All accepted checkpoints are on one history.
+
+    Nobody holds proof of a broken receipt.
+
+    """
+  with_tool(() => {
+    write_file("letters.txt", file)
+    expect run_command(arguments) == CommandResult { stdout: expected }
+  })
+}
+
+test "--excerpt takes any whole number from 1 up, and nothing else" with scenarios {
+  with_tool(() => {
+    expect run_command("--excerpt {Int.max_value()}") == run_command("")
+    for value in ["0", "-1", "1.5", "1e3", "ten", ""] {
+      result = run_command("--excerpt {value}")
+      expect result.exit_code == 2 and result.stdout == "" and result.stderr.contains("--excerpt")
+    }
+  })
+}

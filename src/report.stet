@@ -1,6 +1,7 @@
 // Puts a run into words. Witnesses, readers and entries are numbered from 1 here.
 import ./audit { Split }
 import ./checkpoint { Conflict, Objection }
+import ./entry { ExcerptLength, excerpt }
 import ./nodes { Node }
 import ./publisher { split_has_audience }
 import ./reader { Reader }
@@ -64,10 +65,10 @@ fn describe_objection(objection: Objection) -> Text {
   }
 }
 
-pub fn describe_outcome(outcome: Outcome) -> Text {
+pub fn describe_outcome(outcome: Outcome, excerpt_length: ExcerptLength? = none) -> Text {
   var text = "Messages: {outcome.sent} sent, {outcome.lost} lost\n"
   for index, reader in outcome.nodes.readers {
-    text.add("\n{describe_reader(index, reader)}")
+    text.add("\n{describe_reader(index, reader, excerpt_length)}")
     if outcome.receipts is some(findings) { text.add(describe_receipts(findings.statuses[index])) }
   }
 
@@ -125,13 +126,16 @@ fn name(node: Node) -> Text {
 }
 
 // Lists each checkpoint with the entries that it adds to the one before.
-fn describe_reader(index: Int, reader: Reader) -> Text {
+fn describe_reader(index: Int, reader: Reader, excerpt_length: ExcerptLength?) -> Text {
   count = reader.accepted.size.with_noun("checkpoint", "checkpoints")
   var text = "Reader {index + 1} accepted {count}\n", listed = 0
   for acceptance in reader.accepted {
     entries = acceptance.checkpoint.entries()
     text.add("  length {entries.size}, endorsed by {members(acceptance.endorsed_by)}\n")
-    for at in listed..entries.size { text.add("    {at + 1}. {entries[at]}\n") }
+    for at in listed..entries.size {
+      text.add("    {at + 1}. {excerpt(entries[at], excerpt_length)}\n")
+    }
+
     listed = entries.size
   }
 
