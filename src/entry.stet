@@ -28,3 +28,10 @@ pub fn excerpt(entry: Str, length: ExcerptLength?) -> Text {
   (label, some(text)) = entry.cut_text(": ") else return entry
   if text.char_count() <= kept { entry } else { "{label}: {text.first_chars(kept)}..." }
 }
+
+// The two entries that a proof quotes. Excerpts that are the same would prove nothing, so then
+// both entries are given whole.
+pub fn excerpt_pair(first: Str, second: Str, length: ExcerptLength?) -> (Text, Text) {
+  excerpts = (excerpt(first, length), excerpt(second, length))
+  if excerpts.0 == excerpts.1 { (first, second) } else { excerpts }
+}

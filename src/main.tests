@@ -928,3 +928,239 @@ test "--excerpt takes any whole number from 1 up, and nothing else" with scenari
     }
   })
 }
+
+test "made-up submissions are shortened too, and a proof has the full stops inside its quotes"
+    with scenarios {
+  arguments = "--excerpt 9"
+  expected = """
+    Readers require endorsements from 5 of 7 witnesses, which is safe if no more than 2 of them lie.
+    Publisher: shows different nodes two versions of entry 3
+    Dishonest witnesses: 6, 7
+    Lagging witnesses: 1, 2
+    Messages: 134 sent, 11 lost
+
+    Reader 1 accepted 4 checkpoints
+      length 1, endorsed by 1, 2, 4, 5, 6
+        1. S1: Keep Ashf...
+      length 3, endorsed by 3, 4, 5, 6, 7
+        2. S2: Keep Birc...
+        3. S3: Keep Cold...
+      length 5, endorsed by 3, 4, 5, 6, 7
+        4. S4: Keep Dunm...
+        5. S5: Keep Elm ...
+      length 6, endorsed by 3, 4, 5, 6, 7
+        6. S6: Keep Ashf...
+
+    Reader 2 accepted 1 checkpoint
+      length 1, endorsed by 1, 2, 4, 5, 6
+        1. S1: Keep Ashf...
+
+    Proof of conflicting histories, from comparing reader 1 with reader 2
+      The publisher signed two checkpoints that first differ at entry 3:
+        length 6 has "S3: Keep Cold..."
+        length 6 has "S3: Move Cold..."
+
+    All accepted checkpoints are on one history.
+
+    """
+  with_tool(() => {
+    expect run_command(arguments) == CommandResult { stdout: expected }
+  })
+}
+
+test "a broken receipt is shortened, and the trace isn't" with scenarios {
+  arguments = "--submissions letters.txt --receipts --witnesses 1 --dishonest 0 --loss 0"
+    + " --readers 1 --publisher omit --target 3 --excerpt 4 --trace"
+  file = """
+    Keep Ashford whole
+    No
+    Move the line east
+
+    """
+  expected = """
+    Readers require endorsements from 1 of 1 witnesses, which is safe if no more than 0 of them lie.
+    Publisher: gives a receipt for S3, and never publishes it
+    Dishonest witnesses: none
+    Lagging witnesses: none
+      round 1: witness 1 endorses length 1
+      round 1: reader 1 accepts length 1
+      round 2: reader 1 already holds length 1
+      round 2: witness 1 endorses length 2
+      round 2: reader 1 accepts length 2
+      round 3: reader 1 already holds length 2
+      round 3: witness 1 endorses length 3
+      round 4: reader 1 accepts length 3
+      round 4: reader 1 already holds length 3
+      round 5: reader 1 already holds length 3
+      round 6: reader 1 already holds length 3
+      round 7: reader 1 already holds length 3
+      round 8: reader 1 already holds length 3
+      round 9: reader 1 already holds length 3
+      round 10: reader 1 already holds length 3
+      round 11: reader 1 already holds length 3
+      round 12: reader 1 already holds length 3
+      round 13: reader 1 already holds length 3
+    Messages: 21 sent, 0 lost
+
+    Reader 1 accepted 3 checkpoints
+      length 1, endorsed by 1
+        1. S1: Keep...
+      length 2, endorsed by 1
+        2. S2: No
+      length 3, endorsed by 1
+        3. Register closed
+      Receipts confirmed: S1 to S2
+      Receipts broken: S3
+      Receipts waiting: none
+
+    Nobody holds proof of conflicting histories.
+
+    All accepted checkpoints are on one history.
+
+    Proof of a broken receipt
+      The publisher signed a receipt for "S3: Move..."
+      and a checkpoint whose entry 3 is "Register closed"
+
+    """
+  with_tool(() => {
+    write_file("letters.txt", file)
+    expect run_command(arguments) == CommandResult { exit_code: 4, stdout: expected }
+  })
+}
+
+test "every holder's proof is shortened" with scenarios {
+  arguments = "--submissions letters.txt --receipts --witnesses 3 --dishonest 0 --loss 0"
+    + " --lagging 0 --readers 1 --publisher remove --target 2 --excerpt 15"
+  file = """
+    Keep Ashford in one ward with its school
+    Keep Elm Park whole, as the parish is
+    Move the line east of the river
+    No change
+
+    """
+  expected = """
+    Readers require endorsements from 2 of 3 witnesses, which is safe if no more than 0 of them lie.
+    Publisher: publishes entry 2, and then removes it
+    Dishonest witnesses: none
+    Lagging witnesses: none
+    Messages: 71 sent, 0 lost
+
+    Reader 1 accepted 3 checkpoints
+      length 1, endorsed by 2, 3
+        1. S1: Keep Ashford in...
+      length 2, endorsed by 2, 3
+        2. S2: Keep Elm Park w...
+      length 3, endorsed by 1, 2
+        3. S3: Move the line e...
+      Receipts confirmed: S1 to S3
+      Receipts broken: none
+      Receipts waiting: S4
+
+    Proof of conflicting histories, held by witness 1
+      The publisher signed two checkpoints that first differ at entry 2:
+        length 3 has "S2: Keep Elm Park w..."
+        length 3 has "S3: Move the line e..."
+
+    Proof of conflicting histories, held by witness 2
+      The publisher signed two checkpoints that first differ at entry 2:
+        length 3 has "S2: Keep Elm Park w..."
+        length 3 has "S3: Move the line e..."
+
+    Proof of conflicting histories, held by witness 3
+      The publisher signed two checkpoints that first differ at entry 2:
+        length 3 has "S2: Keep Elm Park w..."
+        length 3 has "S3: Move the line e..."
+
+    Proof of conflicting histories, held by reader 1
+      The publisher signed two checkpoints that first differ at entry 2:
+        length 3 has "S2: Keep Elm Park w..."
+        length 3 has "S3: Move the line e..."
+
+    All accepted checkpoints are on one history.
+
+    Proof of a broken receipt
+      The publisher signed a receipt for "S2: Keep Elm Park w..."
+      and a checkpoint whose entry 2 is "S3: Move the line e..."
+
+    """
+  with_tool(() => {
+    write_file("letters.txt", file)
+    expect run_command(arguments) == CommandResult { stdout: expected }
+  })
+}
+
+test "a split between readers is shortened, and still exits with 1" with scenarios {
+  arguments = "--corrupt 3 --entries 3 --excerpt 1"
+  expected = """
+    Readers require endorsements from 5 of 7 witnesses, which is safe if no more than 2 of them lie.
+    Publisher: shows different nodes two versions of entry 2
+    Dishonest witnesses: 5 to 7
+    Lagging witnesses: 1, 2
+    Messages: 90 sent, 8 lost
+
+    Reader 1 accepted 2 checkpoints
+      length 1, endorsed by 1, 2, 4, 5, 6
+        1. S1: K...
+      length 3, endorsed by 3, 4, 5, 6, 7
+        2. S2: K...
+        3. S3: K...
+
+    Reader 2 accepted 2 checkpoints
+      length 1, endorsed by 1, 2, 4, 5, 6
+        1. S1: K...
+      length 3, endorsed by 1, 2, 5, 6, 7
+        2. S2: M...
+        3. S3: K...
+
+    Proof of conflicting histories, from comparing reader 1 with reader 2
+      The publisher signed two checkpoints that first differ at entry 2:
+        length 3 has "S2: K..."
+        length 3 has "S2: M..."
+
+    READERS 1 AND 2 ACCEPTED CONFLICTING HISTORIES
+      The publisher signed two checkpoints that first differ at entry 2:
+        length 3 has "S2: K..."
+        length 3 has "S2: M..."
+      More witnesses are dishonest than was stated. These endorsed both: 5, 6, 7
+
+    """
+  with_tool(() => {
+    expect run_command(arguments) == CommandResult { exit_code: 1, stdout: expected }
+  })
+}
+
+test "a proof quotes both entries whole if their excerpts would be the same" with scenarios {
+  arguments = "--submissions letters --receipts --witnesses 1 --dishonest 0 --corrupt 1 --loss 0"
+    + " --excerpt 8"
+  expected = """
+    Reader 2 accepted 2 checkpoints
+      length 1, endorsed by 1
+        1. S1: Keep Elm...
+      length 2, endorsed by 1
+        2. Register closed
+      Receipts confirmed: none
+      Receipts broken: S1
+      Receipts waiting: none
+
+    Proof of conflicting histories, from comparing reader 1 with reader 2
+      The publisher signed two checkpoints that first differ at entry 1:
+        length 2 has "S1: Keep Elm Park whole"
+        length 2 has "S1: Keep Elm Park whole (amended)"
+
+    READERS 1 AND 2 ACCEPTED CONFLICTING HISTORIES
+      The publisher signed two checkpoints that first differ at entry 1:
+        length 2 has "S1: Keep Elm Park whole"
+        length 2 has "S1: Keep Elm Park whole (amended)"
+      More witnesses are dishonest than was stated. These endorsed both: 1
+
+    Proof of a broken receipt
+      The publisher signed a receipt for "S1: Keep Elm Park whole"
+      and a checkpoint whose entry 1 is "S1: Keep Elm Park whole (amended)"
+
+    """
+  with_tool(() => {
+    write_file("letters", "Keep Elm Park whole\n")
+    result = run_command(arguments)
+    expect result.exit_code == 1 and result.stdout.ends_with(expected)
+  })
+}

@@ -1,7 +1,7 @@
 // Puts a run into words. Witnesses, readers and entries are numbered from 1 here.
 import ./audit { Split }
 import ./checkpoint { Conflict, Objection }
-import ./entry { ExcerptLength, excerpt }
+import ./entry { ExcerptLength, excerpt, excerpt_pair }
 import ./nodes { Node }
 import ./publisher { split_has_audience }
 import ./reader { Reader }
@@ -72,50 +72,53 @@ pub fn describe_outcome(outcome: Outcome, excerpt_length: ExcerptLength? = none)
     if outcome.receipts is some(findings) { text.add(describe_receipts(findings.statuses[index])) }
   }
 
-  text.add(describe_proofs(outcome) + "\n" + describe_result(outcome.split))
-  if outcome.receipts is some(findings) { text.add("\n{describe_breach(findings.breach)}") }
+  text.add(describe_proofs(outcome, excerpt_length))
+  text.add("\n{describe_result(outcome.split, excerpt_length)}")
+  if outcome.receipts is some(findings) {
+    text.add("\n{describe_breach(findings.breach, excerpt_length)}")
+  }
+
   text
 }
 
-fn describe_breach(found: Breach?) -> Text {
+fn describe_breach(found: Breach?, excerpt_length: ExcerptLength?) -> Text {
   breach = found else return "Nobody holds proof of a broken receipt.\n"
-  entry = breach.checkpoint.entries()[breach.index]
+  (receipt, entry) =
+    excerpt_pair(breach.receipt, breach.checkpoint.entries()[breach.index], excerpt_length)
   "Proof of a broken receipt\n"
-    + "  The publisher signed a receipt for \"{breach.receipt}\"\n"
+    + "  The publisher signed a receipt for \"{receipt}\"\n"
     + "  and a checkpoint whose entry {breach.index + 1} is \"{entry}\"\n"
 }
 
-fn describe_proofs(outcome: Outcome) -> Text {
+fn describe_proofs(outcome: Outcome, excerpt_length: ExcerptLength?) -> Text {
   var text = ""
   for node, conflict in outcome.proofs {
     text.add("\nProof of conflicting histories, held by {name(node)}\n")
-    text.add(describe_conflict(conflict))
+    text.add(describe_conflict(conflict, excerpt_length))
   }
 
   if outcome.comparison is some(Comparison { first, second, conflict }) {
     text.add("\nProof of conflicting histories, from comparing {name(first)} with {name(second)}\n")
-    text.add(describe_conflict(conflict))
+    text.add(describe_conflict(conflict, excerpt_length))
   }
 
   if text.is_empty() { "\nNobody holds proof of conflicting histories.\n" } else { text }
 }
 
-fn describe_result(split: Split?) -> Text {
+fn describe_result(split: Split?, excerpt_length: ExcerptLength?) -> Text {
   Split { readers, signed_both } =
     split else return "All accepted checkpoints are on one history.\n"
   "READERS {readers.first + 1} AND {readers.second + 1} ACCEPTED CONFLICTING HISTORIES\n"
-    + describe_conflict(readers.conflict)
+    + describe_conflict(readers.conflict, excerpt_length)
     + "  More witnesses are dishonest than was stated. These endorsed both: {members(signed_both)}\n"
 }
 
-fn describe_conflict(conflict: Conflict) -> Text {
-  var text =
-    "  The publisher signed two checkpoints that first differ at entry {conflict.index + 1}:\n"
-  for checkpoint in [conflict.first, conflict.second] {
-    text.add("    length {checkpoint.length} has \"{checkpoint.entries()[conflict.index]}\"\n")
-  }
-
-  text
+fn describe_conflict(conflict: Conflict, excerpt_length: ExcerptLength?) -> Text {
+  Conflict { first, second, index } = conflict
+  quoted = excerpt_pair(first.entries()[index], second.entries()[index], excerpt_length)
+  "  The publisher signed two checkpoints that first differ at entry {index + 1}:\n"
+    + "    length {first.length} has \"{quoted.0}\"\n"
+    + "    length {second.length} has \"{quoted.1}\"\n"
 }
 
 fn name(node: Node) -> Text {

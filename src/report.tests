@@ -440,7 +440,7 @@ test "a report has a proof exactly when both versions got through" (
   }
 
   outcome = simulation.run(scenario)
-  text = describe_proofs(outcome)
+  text = describe_proofs(outcome, excerpt_length: none)
   arrivals = outcome.events.filter(event => reached_by(event, scenario) is not none)
   expect text.contains("first differ at entry {scenario.target}:")
     == has_both_versions(arrivals, scenario.target)
