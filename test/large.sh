@@ -32,3 +32,10 @@ timeout 60 "$PROGRAM" --submissions letters --receipts --publisher omit --target
 [ "$code" = 4 ]
 [ "$(grep -cx '  Receipts confirmed: S1 to S9998, S10000' out)" = 2 ]
 grep -q '^  and a checkpoint whose entry 9999 is "S10000: ' out
+
+# With excerpts, their lines are short.
+code=0
+timeout 60 "$PROGRAM" --submissions letters --receipts --publisher omit --excerpt 12 > out || code=$?
+[ "$code" = 4 ]
+[ "$(grep -c '^    [0-9]*\. S[0-9]*: Please keep \.\.\.$' out)" = 19998 ]
+grep -qx '  and a checkpoint whose entry 5000 is "S5001: Please keep \.\.\."' out
