@@ -1,4 +1,5 @@
 // How the register's entries are written.
+part proofs/excerpts
 
 pub const closing_entry = "Register closed"
 
@@ -32,6 +33,14 @@ pub fn excerpt(entry: Str, length: ExcerptLength?) -> Text {
 // The two entries that a proof quotes. Excerpts that are the same would prove nothing, so then
 // both entries are given whole.
 pub fn excerpt_pair(first: Str, second: Str, length: ExcerptLength?) -> (Text, Text) {
+  // Entries that differ never look the same.
+  claim (result.0 == result.1) == (first == second)
+  claim if excerpt(first, length) == excerpt(second, length) {
+    result.0 == first and result.1 == second
+  } else {
+    result.0 == excerpt(first, length) and result.1 == excerpt(second, length)
+  }
+
   excerpts = (excerpt(first, length), excerpt(second, length))
   if excerpts.0 == excerpts.1 { (first, second) } else { excerpts }
 }
