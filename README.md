@@ -61,6 +61,16 @@ even one who refused it, the report ends with a proof:
       The publisher signed a receipt for "S2: Keep Elm Park whole"
       and a checkpoint whose entry 2 is "S3: Move the line east"
 
+## Shortening long submissions
+
+    tmp/main --submissions letters.txt --excerpt 12
+
+This prints only the first 12 characters (Unicode code points) of each longer submission, after its
+reference, as in `S2: Keep Elm Par...`. The run itself is the same, and `Register closed` is printed
+whole. If the two entries that a proof quotes would then look the same, it prints both whole, so
+that it still shows how they differ. That's usual when `rewrite` or `split` alters a real
+submission, since they add ` (amended)` at its end.
+
 ## What's proved
 
 These hold for any number of nodes, whatever the publisher sends and whatever the network does:
@@ -114,9 +124,16 @@ dishonest witnesses:
   accept only the true submissions, in order, and then any closing entry (`run` in
   src/simulation.stet). That each entry has its own submission's words is only tested.
 
-The proofs begin after the command line and the file have been read, and stop before the results are
-put into words. They're about runs that finish, so they don't rule out a panic or running out of
-memory.
+These hold for any text and any length of excerpt (src/entry.stet and src/proofs/excerpts.stet):
+
+- The excerpt of a longer submission is its whole reference, exactly the first N whole characters of
+  its text, and three full stops. Any other submission is left whole, and so is the closing entry.
+- Two entries that differ never look the same when they're shortened as a pair for a proof. They're
+  left whole if their excerpts are the same, and otherwise each is given as its excerpt.
+
+The proofs begin after the command line and the file have been read and, apart from those on
+excerpts, stop before the results are put into words. They're about runs that finish, so they don't
+rule out a panic or running out of memory.
 
 ## What's checked at run time
 
@@ -131,6 +148,9 @@ could be found to break a broken receipt. No options are known to cause any of t
   compared with what the nodes hold and what the witnesses signed.
 - The reading of options and of the file, that the submissions and the options about lag, loss, the
   seed, the readers, receipts and the publisher reach the run, and the exit codes.
+- That the report uses excerpts wherever it prints an entry, and that `--excerpt` changes nothing
+  else. The simulation is never given that option, and generated runs are compared with and without
+  it, including their traces and exit codes.
 - That with receipts the network runs as it does for a register that's one entry longer, and that
   `omit` acts as an honest publisher of the shorter one.
 - That the proof of a broken receipt is from the first such checkpoint to arrive, and is for the
