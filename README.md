@@ -77,9 +77,8 @@ These hold for any number of nodes, whatever the publisher sends and whatever th
 
 - Within the stated number of dishonest witnesses, any two checkpoints that readers ever accept are
   equal, or one extends the other (`readers_agree` in src/nodes.stet).
-- A threshold is allowed exactly when it's above `(n + f) / 2` and no more than `n`. Once the
-  options have been read, the scenario has the threshold that was asked for, or else the lowest
-  that's safe, and a run uses its scenario's.
+- A threshold is allowed exactly when it's above `(n + f) / 2` and no more than `n`. A run uses the
+  one that was asked for, or else the lowest that's safe.
 - An honest witness endorses a checkpoint exactly when it equals or extends the last that it
   endorsed.
 - A reader accepts a checkpoint exactly when it adds to the last that the reader accepted, and comes
@@ -89,10 +88,12 @@ These hold for any number of nodes, whatever the publisher sends and whatever th
 - A reader remembers the first checkpoint that it's shown, accepted or not, and replaces it exactly
   when it's shown a longer one that extends it.
 - A real endorsement stays valid, whatever is signed after it.
-- If a checkpoint reaches enough witnesses, no honest witness is past it or on another history, and
-  their endorsements reach a reader whose checkpoint it adds to, that reader accepts it
-  (src/proofs/progress.stet). That the simulated publisher brings this about is only tested.
-- Every conflict has two checkpoints that really differ, and names the first entry where they do.
+- A reader accepts a checkpoint that adds to its own once the checkpoint has reached enough
+  witnesses, and their endorsements have reached the reader. That holds as long as no honest witness
+  is past that checkpoint or on another history (src/proofs/progress.stet). That the simulated
+  publisher gets those messages through is only tested.
+- Every proof of a conflict has two checkpoints with different entries in the same place, and names
+  the first such place.
 - A reader's evidence is the checkpoint that it remembers, and an honest witness's is the last that
   it endorsed. The first time that either is shown a checkpoint that conflicts with its evidence, it
   keeps the two as its proof, and no later message replaces them.
@@ -101,39 +102,46 @@ These hold for any number of nodes, whatever the publisher sends and whatever th
 - If two checkpoints that conflict ever reach readers or honest witnesses, the run ends with a
   proof. A node that they both reach holds one itself (`run` in src/simulation.stet).
 - If readers did accept conflicting histories, that's found, and two such readers are named. Every
-  witness that's blamed signed both checkpoints, and is dishonest.
+  witness that's blamed signed both checkpoints, and is dishonest. Others may have signed both too,
+  so being left off that list doesn't clear a witness.
 
 These hold for every run with receipts, whatever the submissions say (src/proofs/receipts.stet):
 
-- Each reader has a status for each submission's true entry. It's confirmed exactly when that reader
-  ever accepted a checkpoint with that very entry, and broken exactly when the last that it accepted
-  breaks the receipt. A reader who accepted the closing entry has none waiting.
+- Each submission has a receipt, and each reader has a status for it. It's confirmed exactly when
+  that reader ever accepted a checkpoint with the receipt's very entry, and broken exactly when the
+  last that it accepted breaks the receipt. A reader who accepted the closing entry has none
+  waiting.
 - The run ends with proof of a broken receipt exactly when a checkpoint that breaks one has reached
   a reader or an honest witness. The proof has such a checkpoint and a receipt that was really
   given, and names the first entry that breaks it.
 - No submission's entry can pass for the closing entry, or for one with another reference.
 
 "Nobody holds proof" doesn't mean that the publisher was honest. Only one of its versions may
-have got through. Dropping just the last entry looks like a late checkpoint, and only receipts catch
-that, or an omission, once a checkpoint with a later entry gets through.
+have got through. And two cheats leave no conflict at all: dropping the last entry, which looks like
+a late checkpoint, and never publishing a submission. Only receipts catch those, and only once a
+checkpoint with a later submission or the closing entry gets through.
 
 This holds for every run with an honest publisher, whatever the loss, the lag and the number of
 dishonest witnesses:
 
 - Nobody ends up with a proof against that publisher, no reader has a broken receipt, and readers
   accept only the true submissions, in order, and then any closing entry (`run` in
-  src/simulation.stet). That each entry has its own submission's words is only tested.
+  src/simulation.stet).
 
 These hold for any text and any length of excerpt (src/entry.stet and src/proofs/excerpts.stet):
 
 - The excerpt of a longer submission is its whole reference, exactly the first N whole characters of
   its text, and three full stops. Any other submission is left whole, and so is the closing entry.
-- Two entries that differ never look the same when they're shortened as a pair for a proof. They're
-  left whole if their excerpts are the same, and otherwise each is given as its excerpt.
+- Shortening never turns the two different entries that a proof quotes into the same text. Both are
+  left whole if their excerpts would be the same. They may still differ only by the three full
+  stops, if one has exactly N characters and the other adds to it.
 
-The proofs begin after the command line and the file have been read and, apart from those on
-excerpts, stop before the results are put into words. They're about runs that finish, so they don't
-rule out a panic or running out of memory.
+The proofs leave out three things:
+
+- Reading the command line and the file, and copying each submission's words into its entry and its
+  receipt. An entry's reference is proved right, but its words are only tested.
+- Printing the report, apart from how an entry is shortened.
+- Whether a run finishes. They don't rule out a panic or running out of memory.
 
 ## What's checked at run time
 
