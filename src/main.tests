@@ -423,6 +423,41 @@ test "options that make no sense are refused" with scenarios {
   })
 }
 
+fn given_twice(option: Str) -> CommandResult { refused("{option} was given twice (see --help)") }
+
+test "a second file of submissions is refused, and doesn't replace the first" with scenarios {
+  arguments = "--submissions post.txt --submissions email.txt --receipts --publisher honest"
+  with_tool(() => {
+    write_file("post.txt", "Keep Ashford whole\nMove the line east\n")
+    write_file("email.txt", "Leave Dunmore alone\n")
+    expect run_command(arguments) == given_twice("--submissions")
+  })
+}
+
+test "every option that takes a value is refused if it's given twice" with scenarios {
+  joint = each(" ", "=")
+  with_tool(() => {
+    expect run_command("--dishonest 3 --seed 2 --dishonest 1") == given_twice("--dishonest")
+
+    help = run_command("--help").stdout
+    var tried = 0
+    for line in help.lines() {
+      [option, "N" | "PATH" | "NAME", ..] = line.words().list() else continue
+      value = if option == "--publisher" { "honest" } else { "5" }
+      expect run_command("{option} {value} {option}{joint}{value}") == given_twice(option)
+      tried += 1
+    }
+
+    expect tried == help.count("\n  --") - 2  // That's all but --receipts and --trace.
+  })
+}
+
+test "repeating --receipts or --trace is harmless" with scenarios {
+  with_tool(() => {
+    expect run_command("--receipts --trace --receipts --trace") == run_command("--receipts --trace")
+  })
+}
+
 test "a file replaces the made-up submissions" with scenarios {
   arguments = "--submissions submissions.txt --witnesses 4 --dishonest 1 --publisher honest"
     + " --readers 1 --loss 0"
