@@ -36,6 +36,8 @@
   threshold, plus 1. Exactly when K is no more than the stated number of dishonest witnesses, the
   report's second line warns that K silent witnesses would block every checkpoint. `--corrupt` has
   no bearing on that.
+- The refusal of an option that's given twice names it. Repeating `--receipts` or `--trace` is
+  harmless.
 - More dishonest witnesses than was stated can be played. A split between readers exits with 1.
 - A witness endorses its latest checkpoint again if asked, and refuses a shorter one.
 - A shorter checkpoint isn't a conflict, since it may just be late. So without `--receipts`,

@@ -21,7 +21,8 @@ two groups of that size then share an honest witness, who won't endorse two hist
     tmp/main --corrupt 3              # one more dishonest witness than was stated
 
 `--dishonest` is the stated number, and `--corrupt` is how many really are. `--help` lists the other
-options. The last example goes beyond the guarantee, and ends with:
+options. One that takes a value is refused if it's given twice, even with the same value. The last
+example goes beyond the guarantee, and ends with:
 
     READERS 1 AND 2 ACCEPTED CONFLICTING HISTORIES
       The publisher signed two checkpoints that first differ at entry 3:

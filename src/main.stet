@@ -128,7 +128,7 @@ fn exit_code(outcome: Outcome) -> u8 {
 }
 
 fn main() -> u8 {
-  options = cli.read<Options>("witnesses") catch e { return cli.report(e) }
+  options = cli.read<Options>("witnesses", reject_repeats: true) catch e { return cli.report(e) }
   scenario = to_scenario(options, choose_submissions(options)) catch e {
     return io.report(2, "witnesses: {system.unquoted_line(e.reason)}")
   }
