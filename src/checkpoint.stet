@@ -1,27 +1,32 @@
 // Checkpoints, and how two of them relate.
+import ./register { Register }
 
 // The register up to a given length, as the publisher signed it. Checkpoints share their register,
 // so copying one is cheap. `==` would look beyond the length, so compare them with `is_same_as`.
-pub type Checkpoint { register: Frozen<List<Text>>, pub readonly length: Size }
-  where length <= register.size
+pub type Checkpoint { register: Frozen<Register>, pub readonly length: Size }
+  where length <= register.entries.size
 
 // What every node holds before it has heard from the publisher.
 pub fn Checkpoint.empty() -> Checkpoint {
   claim result.length == 0
 
-  Checkpoint { register: Frozen.of(List<Text>()), length: 0 }
+  Checkpoint { register: Frozen.of(Register([])), length: 0 }
 }
 
-pub fn Checkpoint.sign(take register: Frozen<List<Text>>, length: Size) -> Checkpoint {
-  require length <= register.size
-  claim result.entries() == (old register).value[..length]
+pub fn Checkpoint.sign(take register: Frozen<Register>, length: Size) -> Checkpoint {
+  require length <= register.entries.size
+  claim result.entries() == (old register).entries.value[..length]
 
   Checkpoint { register, length }
 }
 
-pub fn Checkpoint.entries(self) -> [Text] { @register.value[..@length] }
+pub fn Checkpoint.entries(self) -> [Text] { @register.entries.value[..@length] }
 
-pub fn Checkpoint.is_same_as(self, other: Checkpoint) -> Bool { @entries() == other.entries() }
+pub fn Checkpoint.is_same_as(self, other: Checkpoint) -> Bool {
+  claim result == (@entries() == other.entries())
+
+  @length == other.length and @register.find_difference(other.register.value, @length) is none
+}
 
 // `later` has all of the entries of `earlier`, in the same places. A checkpoint extends itself.
 pub spec fn extends(later: Checkpoint, earlier: Checkpoint) -> Bool {
@@ -51,13 +56,9 @@ pub fn find_conflict(first: Checkpoint, second: Checkpoint) -> Conflict? {
   claim (result is none) == agree(first, second)
   claim if result is some(conflict) { conflict.first == first and conflict.second == second }
 
-  ours = first.entries()
-  theirs = second.entries()
-  for index in 0..min(ours.size, theirs.size) {
-    if ours[index] != theirs[index] { return Conflict { first, second, index } }
-  }
-
-  none
+  shorter = min(first.length, second.length)
+  index = try first.register.find_difference(second.register.value, shorter)
+  Conflict { first, second, index }
 }
 
 // Why a node won't move from the checkpoint that it holds to one that it's offered.

@@ -14,8 +14,7 @@ test "equal checkpoints and extensions don't conflict" {
 }
 
 test "entries beyond a checkpoint's length are no part of it" {
-  register: List<Text> = ["a", "x"]
-  checkpoint = Checkpoint.sign(Frozen.of(register), 1)
+  checkpoint = Checkpoint.sign(Frozen.of(Register(["a", "x"])), 1)
   expect checkpoint.is_same_as(spelled("a"))
   expect find_objection(checkpoint, spelled("ab")) is none
 }

@@ -2,6 +2,7 @@ import ./checkpoint { Checkpoint }
 import ./nodes { Nodes }
 import ./policy { Policy }
 import ./reader { Certificate, Verdict }
+import ./register { Register }
 import ./scenario { Conduct, Scenario }
 import ./signatures { Endorsement }
 
@@ -11,7 +12,7 @@ pub fn spelled(letters: Str) -> Checkpoint {
 }
 
 pub fn listing(entries: List<Text>) -> Checkpoint {
-  Checkpoint.sign(Frozen.of(entries), entries.size)
+  Checkpoint.sign(Frozen.of(Register(entries)), entries.size)
 }
 
 // Generated histories have only two kinds of entry, so that they often share a beginning.

@@ -1,21 +1,25 @@
 // One version of the register, with the endorsements that the publisher has collected for it.
 import ./checkpoint { Checkpoint }
 import ./reader { Certificate }
+import ./register { Register }
 import ./signatures { Endorsement }
 
 pub type History {
-  pub readonly register: Frozen<List<Text>>,
+  pub readonly register: Frozen<Register>,
   collected: Map<Size, Map<Int, Endorsement>> = Map(),  // By length, and then by witness.
   pub readonly best: Certificate? = none,               // The longest with enough endorsements.
 }
-  claim if @best is some(best) { best.checkpoint.entries().is_prefix_of(@register.value) }
+  claim if @best is some(best) {
+    best.checkpoint.entries().is_prefix_of(@register.entries.value)
+  }
 
-pub fn History.new(take entries: List<Text>) -> History { History { register: Frozen.of(entries) } }
+pub fn History.new(take register: Register) -> History { History { register: Frozen.of(register) } }
 
 pub fn History.checkpoint(self, length: Size) -> Checkpoint { Checkpoint.sign(@register, length) }
 
 pub fn History.has(self, checkpoint: Checkpoint) -> Bool {
-  checkpoint.length <= @register.size and @checkpoint(checkpoint.length).is_same_as(checkpoint)
+  checkpoint.length <= @register.entries.size
+    and @checkpoint(checkpoint.length).is_same_as(checkpoint)
 }
 
 pub fn History.endorsements(self, length: Size) -> List<Endorsement> {

@@ -6,6 +6,7 @@ import ./history { History }
 import ./message { Message }
 import ./reader { Certificate }
 import ./receipts { Receipts }
+import ./register { Register }
 import ./scenario { Scenario }
 import ./signatures { Endorsement }
 import ./submissions { Submissions }
@@ -24,11 +25,15 @@ pub type Publisher {
   last_heard: Map<Int, Endorsement> = Map(),  // By witness.
 }
   claim if @scenario.conduct is not :omit {
-    @original.register.size == @scenario.true_length()
-      and every index, entry in @original.register.value { entry == @scenario.true_entry(index) }
+    @original.register.entries.size == @scenario.true_length()
+      and every index, entry in @original.register.entries.value {
+        entry == @scenario.true_entry(index)
+      }
   }
 
-  claim if @scenario.conduct is :honest { @altered.register.value == @original.register.value }
+  claim if @scenario.conduct is :honest {
+    @altered.register.entries.value == @original.register.entries.value
+  }
   claim (@receipts is not none) == @scenario.has_receipts
   claim if @receipts is some(receipts) { are_for(receipts, @scenario.submissions) }
 
@@ -46,14 +51,15 @@ pub fn Publisher.new(scenario: Scenario) -> Publisher {
   claim result.scenario == scenario
 
   submissions = scenario.submissions
-  truth = History(List.filled_by(scenario.true_length(), index => scenario.true_entry(index)))
+  entries = List.filled_by(scenario.true_length(), index => scenario.true_entry(index))
+  truth = History(Register(entries))
   receipts: Receipts? = if scenario.has_receipts {
     Receipts(truth.checkpoint(submissions.count()))
   } else {
     none
   }
 
-  var altered = copy truth.register.value
+  var altered = copy truth.register.entries.value
   index = scenario.target - 1
   match scenario.conduct {
     :honest => {}
@@ -61,9 +67,11 @@ pub fn Publisher.new(scenario: Scenario) -> Publisher {
     :remove | :omit => { _ = altered.remove(index) }
   }
 
+  revised = History(truth.register.revised(altered))
+
   // To omit is to publish the shorter register from the start, so it's the only version.
-  original = if scenario.conduct is :omit { History(altered) } else { truth }
-  Publisher { scenario, receipts, original, altered: History(altered) }
+  original = if scenario.conduct is :omit { revised } else { truth }
+  Publisher { scenario, receipts, original, altered: revised }
 }
 
 // Each round also repeats whatever may have been lost.
@@ -99,7 +107,7 @@ pub fn Publisher.receive(
 }
 
 // How many entries it will have published in the end.
-pub fn Publisher.length(self) -> Size { @original.register.size }
+pub fn Publisher.length(self) -> Size { @original.register.entries.size }
 
 pub fn Publisher.is_altered(self, checkpoint: Checkpoint) -> Bool { not @original.has(checkpoint) }
 
