@@ -109,7 +109,10 @@ pub fn Publisher.receive(
 // How many entries it will have published in the end.
 pub fn Publisher.length(self) -> Size { @original.register.entries.size }
 
-pub fn Publisher.is_altered(self, checkpoint: Checkpoint) -> Bool { not @original.has(checkpoint) }
+// This is for a checkpoint that it has sent. Until it tampers, there's no need to compare entries.
+pub fn Publisher.is_altered(self, checkpoint: Checkpoint) -> Bool {
+  @has_tampered() and not @original.has(checkpoint)
+}
 
 fn Publisher.history(self, version: Version) -> read History {
   match version {
