@@ -224,6 +224,14 @@ test "beyond the stated number, it names the entry and the witnesses" with scena
   })
 }
 
+test "a witness who endorsed both histories is named, though it missed the last checkpoint"
+    with scenarios {
+  with_tool(() => {
+    result = run_command("--corrupt 4")
+    expect result.exit_code == 1 and result.stdout.ends_with(": 4, 5, 6, 7\n")
+  })
+}
+
 test "the trace shows refusals and losses, and doesn't change the run" with scenarios {
   with_tool(() => {
     traced = run_command("--trace").stdout
