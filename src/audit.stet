@@ -1,6 +1,7 @@
 // Nodes compare what they hold, which shows up a publisher that told each a consistent story.
 import ./checkpoint { Checkpoint, Conflict, agree, extends, find_conflict }
 import ./nodes { Nodes, double_signers_are_dishonest }
+import ./reader { Reader }
 
 // `first` and `second` are the indexes of those that hold the conflict's two checkpoints.
 pub data Disagreement { first: Size, second: Size, conflict: Conflict }
@@ -40,6 +41,17 @@ pub fn find_disagreement(held: [Checkpoint]) -> Disagreement? {
 // Two readers accepted conflicting histories. `signed_both` has an item for each witness.
 pub data Split { readers: Disagreement, signed_both: List<Bool> }
 
+// The witness is listed as endorsing two checkpoints that conflict, one accepted by each reader.
+spec fn is_listed_for_both(witness: Int, first: Reader, second: Reader) -> Bool {
+  any a in first.accepted {
+    any b in second.accepted {
+      a.endorsed_by.get(witness) == true
+        and b.endorsed_by.get(witness) == true
+        and not agree(a.checkpoint, b.checkpoint)
+    }
+  }
+}
+
 pub fn find_split(nodes: Nodes) -> Split? {
   // No split is missed.
   claim if result is none {
@@ -71,6 +83,14 @@ pub fn find_split(nodes: Nodes) -> Split? {
             and nodes.signatures.has_signed(index, readers.conflict.second)
         }
       }
+  }
+
+  // Exactly those are blamed whom the two readers list as endorsing both histories.
+  claim if result is some(Split { readers, signed_both }) {
+    every witness, is_blamed in signed_both {
+      is_blamed
+        == is_listed_for_both(witness, nodes.readers[readers.first], nodes.readers[readers.second])
+    }
   }
 
   found = try find_disagreement(nodes.readers.map(reader => reader.latest()))

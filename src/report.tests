@@ -307,8 +307,10 @@ fn expect_true_receipts(lines: [Str], entries: [Text], scenario: Scenario) {
   }
 }
 
-fn expect_true_readers(paragraphs: [Str], nodes: Nodes, scenario: Scenario) {
+// Returns each reader's checkpoints, as they're listed.
+fn expect_true_readers(paragraphs: [Str], nodes: Nodes, scenario: Scenario) -> List<List<Listed>> {
   expect paragraphs.size == nodes.readers.size
+  var listings = List<List<Listed>>()
   for index, reader in nodes.readers {
     lines = paragraphs[index].lines()
     expect numbers_in(lines[0]) == [index + 1, reader.accepted.size]
@@ -327,7 +329,11 @@ fn expect_true_readers(paragraphs: [Str], nodes: Nodes, scenario: Scenario) {
         expect acceptance.endorsed_by[number - 1] and has_signed(nodes, number, listed.entries)
       }
     }
+
+    listings.push(checkpoints)
   }
+
+  listings
 }
 
 fn expect_true_proofs(paragraphs: [Str], outcome: Outcome) {
@@ -350,7 +356,21 @@ fn expect_true_proofs(paragraphs: [Str], outcome: Outcome) {
   expect comparisons == if outcome.comparison is none { 0 } else { 1 }
 }
 
-fn expect_true_result(paragraph: Str, nodes: Nodes) {
+// The witnesses that two listings show endorsing checkpoints that conflict.
+fn endorsers_of_both(first: [Listed], second: [Listed]) -> List<Int> {
+  var numbers = Set<Int>()
+  for a in first {
+    for b in second {
+      if a.entries.first_items(b.entries.size) != b.entries.first_items(a.entries.size) {
+        numbers.extend(a.endorsers.filter(number => b.endorsers.has(number)))
+      }
+    }
+  }
+
+  numbers.keys().sorted()
+}
+
+fn expect_true_result(paragraph: Str, listings: [List<Listed>], nodes: Nodes) {
   if paragraph == "All accepted checkpoints are on one history.\n" {
     latest = nodes.readers.map(reader => reader.latest())
     expect latest.all(a => latest.all(b => find_conflict(a, b) is none))
@@ -365,6 +385,7 @@ fn expect_true_result(paragraph: Str, nodes: Nodes) {
 
   blamed = numbers_in(lines[4])
   expect blamed.size > nodes.policy.tolerated
+  expect blamed == endorsers_of_both(listings[a - 1], listings[b - 1])
   for number in blamed {
     expect has_signed(nodes, number, first.entries())
       and has_signed(nodes, number, second.entries())
@@ -381,10 +402,11 @@ fn expect_true_report(outcome: Outcome, scenario: Scenario) {
 
   paragraphs = text.split_text("\n\n").list()
   expect numbers_in(paragraphs[0]) == [outcome.sent, outcome.lost]
-  expect_true_readers(paragraphs.filter(it => it.starts_with("Reader ")), outcome.nodes, scenario)
+  readers = paragraphs.filter(it => it.starts_with("Reader "))
+  listings = expect_true_readers(readers, outcome.nodes, scenario)
   expect_true_proofs(paragraphs.filter(it => it.starts_with("Proof ")), outcome)
   expect text.contains("Nobody holds proof") == not text.contains("Proof of")
-  expect_true_result(paragraphs[paragraphs.size - 1], outcome.nodes)
+  expect_true_result(paragraphs[paragraphs.size - 1], listings, outcome.nodes)
 }
 
 test "all that a report says is true of its run" (draw: Draw, extra_corrupt: Small) {
