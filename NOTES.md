@@ -30,6 +30,8 @@
 13. `--excerpt` changes only how entries are printed. The checkpoints that are accepted, the status
     of each receipt, the trace and the exit code are the same as without it.
 14. A shortened entry always keeps its whole reference, and never has half a character.
+15. When readers are split, the witnesses named are exactly those whom the two named readers'
+    listings show endorsing two checkpoints that conflict, one accepted by each reader.
 
 ## Other rules
 - A threshold that silent witnesses could block is allowed. Let K be the witnesses, less the

@@ -28,7 +28,7 @@ example goes beyond the guarantee, and ends with:
       The publisher signed two checkpoints that first differ at entry 3:
         length 6 has "S3: Keep Cold Harbour in the Central district"
         length 6 has "S3: Move Cold Harbour out of the Central district"
-      More witnesses are dishonest than was stated. These endorsed both: 5, 6, 7
+      More witnesses are dishonest than was stated. At least these endorsed both histories: 5, 6, 7
 
 It exits with 0 if all accepted checkpoints are on one history, even if the publisher was caught
 cheating, with 1 if they aren't, with 2 if the options or the file are refused, and with 3 if output
@@ -102,9 +102,10 @@ These hold for any number of nodes, whatever the publisher sends and whatever th
   witnesses conflicts, and names two whose evidence does.
 - If two checkpoints that conflict ever reach readers or honest witnesses, the run ends with a
   proof. A node that they both reach holds one itself (`run` in src/simulation.stet).
-- If readers did accept conflicting histories, that's found, and two such readers are named. Every
-  witness that's blamed signed both checkpoints, and is dishonest. Others may have signed both too,
-  so being left off that list doesn't clear a witness.
+- If readers did accept conflicting histories, that's found, and two such readers are named. A
+  witness is blamed exactly when those readers accepted its endorsements of two checkpoints that
+  conflict, one each. It really signed both, and is dishonest. Other liars may go unseen, so being
+  left off that list doesn't clear a witness.
 
 These hold for every run with receipts, whatever the submissions say (src/proofs/receipts.stet):
 
@@ -147,8 +148,8 @@ The proofs leave out three things:
 ## What's checked at run time
 
 A run would panic if a message were addressed to a node that doesn't exist, a checkpoint were longer
-than its register, a number overflowed, a split named a reader who had accepted nothing, or no entry
-could be found to break a broken receipt. No options are known to cause any of those.
+than its register, a number overflowed, or no entry could be found to break a broken receipt. No
+options are known to cause any of those.
 
 ## What's only tested
 

@@ -1,6 +1,6 @@
 // Nodes compare what they hold, which shows up a publisher that told each a consistent story.
 import ./checkpoint { Checkpoint, Conflict, agree, extends, find_conflict }
-import ./nodes { Nodes, double_signers_are_dishonest }
+import ./nodes { Nodes, only_the_dishonest_endorse_both, too_many_signed_both }
 import ./reader { Reader }
 
 // `first` and `second` are the indexes of those that hold the conflict's two checkpoints.
@@ -72,17 +72,11 @@ pub fn find_split(nodes: Nodes) -> Split? {
       }
   }
 
-  // The readers who are named hold the two checkpoints, and those who are blamed signed both.
-  claim if result is some(Split { readers, signed_both }) {
+  // The readers who are named hold the two checkpoints.
+  claim if result is some(Split { readers, .. }) {
     readers.first < readers.second < nodes.readers.size
       and readers.conflict.first == nodes.readers[readers.first].latest()
       and readers.conflict.second == nodes.readers[readers.second].latest()
-      and every index, is_blamed in signed_both {
-        if is_blamed {
-          nodes.signatures.has_signed(index, readers.conflict.first)
-            and nodes.signatures.has_signed(index, readers.conflict.second)
-        }
-      }
   }
 
   // Exactly those are blamed whom the two readers list as endorsing both histories.
@@ -93,10 +87,61 @@ pub fn find_split(nodes: Nodes) -> Split? {
     }
   }
 
+  // Those who are blamed really signed a part of each history, and those two parts conflict.
+  claim if result is some(Split { readers, signed_both }) {
+    every witness, is_blamed in signed_both {
+      if is_blamed {
+        any a in nodes.readers[readers.first].accepted {
+          any b in nodes.readers[readers.second].accepted {
+            nodes.signatures.has_signed(witness, a.checkpoint)
+              and nodes.signatures.has_signed(witness, b.checkpoint)
+              and not agree(a.checkpoint, b.checkpoint)
+          }
+        }
+      }
+    }
+  }
+
   found = try find_disagreement(nodes.readers.map(reader => reader.latest()))
-  a = nodes.readers[found.first].accepted.last() else panic("an empty checkpoint can't conflict")
-  b = nodes.readers[found.second].accepted.last() else panic("an empty checkpoint can't conflict")
-  signed_both = List.filled_by(nodes.witnesses.size, at => a.endorsed_by[at] and b.endorsed_by[at])
-  proof double_signers_are_dishonest(nodes, a, b, signed_both)
+  first = nodes.readers[found.first]
+  second = nodes.readers[found.second]
+  index = found.conflict.index
+
+  // A checkpoint of one reader's conflicts with one of the other's if both reach that entry.
+  signed_both = List.filled_by(nodes.witnesses.size, witness => {
+    has_endorsed_entry(witness, first, index) and has_endorsed_entry(witness, second, index)
+  })
+
+  prove every a in first.accepted {
+    every b in second.accepted {
+      agree(a.checkpoint, b.checkpoint) == (min(a.checkpoint.length, b.checkpoint.length) <= index)
+    }
+  }
+
+  prove every a in first.accepted {
+    every b in second.accepted {
+      if not agree(a.checkpoint, b.checkpoint) {
+        every witness, member in nodes.witnesses {
+          if a.endorsed_by[witness] and b.endorsed_by[witness] { member is :dishonest }
+        }
+      }
+    }
+  } by {
+    only_the_dishonest_endorse_both(nodes, a, b)
+  }
+
+  proof too_many_signed_both(
+    nodes,
+    first.accepted[first.accepted.size - 1],
+    second.accepted[second.accepted.size - 1],
+    signed_both,
+  )
   Split { readers: found, signed_both }
+}
+
+// The witness endorsed some checkpoint that the reader accepted, and that has the entry at `index`.
+fn has_endorsed_entry(witness: Size, reader: Reader, index: Size) -> Bool {
+  reader.accepted.any(
+    accepted => accepted.checkpoint.length > index and accepted.endorsed_by[witness]
+  )
 }

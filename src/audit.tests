@@ -23,3 +23,13 @@ test "a split names the readers, the entry and the witnesses that signed both" {
   expect split.readers.conflict.index == 1
   expect split.signed_both == [false, false, true, true]
 }
+
+test "a split blames those who endorsed any part of each history that has the disputed entry" {
+  var nodes = Nodes(Policy(5, 0, 3), corrupt: 5, readers: 2)
+  expect publish(edit nodes, "a", [0, 1, 2, 3, 4], reader: each(0, 1)) is :accepted
+  expect publish(edit nodes, "ab", [0, 1, 2], reader: 0) is :accepted
+  expect publish(edit nodes, "abc", [1, 2, 3], reader: 0) is :accepted
+  expect publish(edit nodes, "ax", [2, 3, 4], reader: 1) is :accepted
+  expect publish(edit nodes, "axcd", [0, 2, 4], reader: 1) is :accepted
+  expect find_split(nodes)?.signed_both == [true, false, true, true, false]
+}

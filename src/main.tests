@@ -215,7 +215,7 @@ test "beyond the stated number, it names the entry and the witnesses" with scena
       The publisher signed two checkpoints that first differ at entry 3:
         length 6 has "S3: Keep Cold Harbour in the Central district"
         length 6 has "S3: Move Cold Harbour out of the Central district"
-      More witnesses are dishonest than was stated. These endorsed both: 5, 6, 7
+      More witnesses are dishonest than was stated. At least these endorsed both histories: 5, 6, 7
 
     """
   with_tool(() => {
@@ -226,9 +226,51 @@ test "beyond the stated number, it names the entry and the witnesses" with scena
 
 test "a witness who endorsed both histories is named, though it missed the last checkpoint"
     with scenarios {
+  expected = """
+    Readers require endorsements from 5 of 7 witnesses, which is safe if no more than 2 of them lie.
+    Publisher: shows different nodes two versions of entry 3
+    Dishonest witnesses: 4 to 7
+    Lagging witnesses: 1, 2
+    Messages: 153 sent, 12 lost
+
+    Reader 1 accepted 4 checkpoints
+      length 1, endorsed by 1, 2, 4, 5, 6
+        1. S1: Keep Ashford in the North district
+      length 3, endorsed by 3, 4, 5, 6, 7
+        2. S2: Keep Birch Vale in the South district
+        3. S3: Keep Cold Harbour in the Central district
+      length 5, endorsed by 3, 4, 5, 6, 7
+        4. S4: Keep Dunmore in the North district
+        5. S5: Keep Elm Park in the South district
+      length 6, endorsed by 3, 4, 5, 6, 7
+        6. S6: Keep Ashford in the Central district
+
+    Reader 2 accepted 4 checkpoints
+      length 1, endorsed by 1, 2, 4, 5, 6
+        1. S1: Keep Ashford in the North district
+      length 3, endorsed by 1, 2, 4, 5, 6
+        2. S2: Keep Birch Vale in the South district
+        3. S3: Move Cold Harbour out of the Central district
+      length 5, endorsed by 2, 4, 5, 6, 7
+        4. S4: Keep Dunmore in the North district
+        5. S5: Keep Elm Park in the South district
+      length 6, endorsed by 1, 2, 5, 6, 7
+        6. S6: Keep Ashford in the Central district
+
+    Proof of conflicting histories, from comparing reader 1 with reader 2
+      The publisher signed two checkpoints that first differ at entry 3:
+        length 6 has "S3: Keep Cold Harbour in the Central district"
+        length 6 has "S3: Move Cold Harbour out of the Central district"
+
+    READERS 1 AND 2 ACCEPTED CONFLICTING HISTORIES
+      The publisher signed two checkpoints that first differ at entry 3:
+        length 6 has "S3: Keep Cold Harbour in the Central district"
+        length 6 has "S3: Move Cold Harbour out of the Central district"
+      More witnesses are dishonest than was stated. At least these endorsed both histories: 4, 5, 6, 7
+
+    """
   with_tool(() => {
-    result = run_command("--corrupt 4")
-    expect result.exit_code == 1 and result.stdout.ends_with(": 4, 5, 6, 7\n")
+    expect run_command("--corrupt 4") == CommandResult { exit_code: 1, stdout: expected }
   })
 }
 
@@ -318,7 +360,7 @@ test "one more dishonest witness than was stated can be played, and a split exit
       The publisher signed two checkpoints that first differ at entry 1:
         length 2 has "S1: Keep Ashford in the North district"
         length 2 has "S1: Move Ashford out of the North district"
-      More witnesses are dishonest than was stated. These endorsed both: 3, 4
+      More witnesses are dishonest than was stated. At least these endorsed both histories: 3, 4
 
     """
   with_tool(() => {
@@ -749,7 +791,7 @@ test "a split between readers exits with 1, even with a broken receipt" with sce
       The publisher signed two checkpoints that first differ at entry 2:
         length 4 has "S2: Keep Elm Park whole"
         length 4 has "S2: Keep Elm Park whole (amended)"
-      More witnesses are dishonest than was stated. These endorsed both: 3, 4
+      More witnesses are dishonest than was stated. At least these endorsed both histories: 3, 4
 
     Proof of a broken receipt
       The publisher signed a receipt for "S2: Keep Elm Park whole"
@@ -1165,7 +1207,7 @@ test "a split between readers is shortened, and still exits with 1" with scenari
       The publisher signed two checkpoints that first differ at entry 2:
         length 3 has "S2: K..."
         length 3 has "S2: M..."
-      More witnesses are dishonest than was stated. These endorsed both: 5, 6, 7
+      More witnesses are dishonest than was stated. At least these endorsed both histories: 5, 6, 7
 
     """
   with_tool(() => {
@@ -1195,7 +1237,7 @@ test "a proof quotes both entries whole if their excerpts would be the same" wit
       The publisher signed two checkpoints that first differ at entry 1:
         length 2 has "S1: Keep Elm Park whole"
         length 2 has "S1: Keep Elm Park whole (amended)"
-      More witnesses are dishonest than was stated. These endorsed both: 1
+      More witnesses are dishonest than was stated. At least these endorsed both histories: 1
 
     Proof of a broken receipt
       The publisher signed a receipt for "S1: Keep Elm Park whole"

@@ -110,7 +110,8 @@ fn describe_result(split: Split?, excerpt_length: ExcerptLength?) -> Text {
     split else return "All accepted checkpoints are on one history.\n"
   "READERS {readers.first + 1} AND {readers.second + 1} ACCEPTED CONFLICTING HISTORIES\n"
     + describe_conflict(readers.conflict, excerpt_length)
-    + "  More witnesses are dishonest than was stated. These endorsed both: {members(signed_both)}\n"
+    + "  More witnesses are dishonest than was stated."
+    + " At least these endorsed both histories: {members(signed_both)}\n"
 }
 
 fn describe_conflict(conflict: Conflict, excerpt_length: ExcerptLength?) -> Text {

@@ -195,7 +195,7 @@ test "a report gives each checkpoint's own endorsers and entries, and each proof
       The publisher signed two checkpoints that first differ at entry 3:
         length 4 has "c"
         length 3 has "x"
-      More witnesses are dishonest than was stated. These endorsed both: 3, 4
+      More witnesses are dishonest than was stated. At least these endorsed both histories: 3, 4
 
     """
   expect describe_outcome(outcome) == expected
@@ -386,10 +386,7 @@ fn expect_true_result(paragraph: Str, listings: [List<Listed>], nodes: Nodes) {
   blamed = numbers_in(lines[4])
   expect blamed.size > nodes.policy.tolerated
   expect blamed == endorsers_of_both(listings[a - 1], listings[b - 1])
-  for number in blamed {
-    expect has_signed(nodes, number, first.entries())
-      and has_signed(nodes, number, second.entries())
-  }
+  expect blamed.all(number => nodes.witnesses[number - 1] is :dishonest)
 }
 
 fn last_part(report: Str) -> Text { report.split_text("\n\n").last() else panic("it's empty") }

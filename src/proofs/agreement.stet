@@ -19,7 +19,7 @@ proof fn groups_overlap(witnesses: [Member], a: [Bool], b: [Bool]) {
   }
 }
 
-proof fn only_the_dishonest_endorse_both(nodes: Nodes, a: Acceptance, b: Acceptance) {
+pub proof fn only_the_dishonest_endorse_both(nodes: Nodes, a: Acceptance, b: Acceptance) {
   require is_endorsed(a, nodes.policy, nodes.signatures)
   require is_endorsed(b, nodes.policy, nodes.signatures)
   require not agree(a.checkpoint, b.checkpoint)
@@ -42,7 +42,10 @@ proof fn endorsed_checkpoints_agree(nodes: Nodes, a: Acceptance, b: Acceptance) 
 
 proof fn count_of_both(a: [Bool], b: [Bool], both: [Bool]) {
   require a.size == both.size, b.size == both.size
-  require every index, is_in_both in both { is_in_both == (a[index] and b[index]) }
+  require every index, is_in_both in both {
+    if a[index] and b[index] { is_in_both }
+  }
+
   claim both.count(is_in => is_in) >= a.count(is_in => is_in) + b.count(is_in => is_in) - both.size
 
   if both.size > 0 {
@@ -51,29 +54,20 @@ proof fn count_of_both(a: [Bool], b: [Bool], both: [Bool]) {
   }
 }
 
-// If two endorsed checkpoints conflict, too many witnesses signed both, and none of them is honest.
-pub proof fn double_signers_are_dishonest(
-  nodes: Nodes,
-  a: Acceptance,
-  b: Acceptance,
-  both: [Bool],
-) {
+// If two endorsed checkpoints conflict, too many witnesses signed both. `both` has at least those.
+pub proof fn too_many_signed_both(nodes: Nodes, a: Acceptance, b: Acceptance, both: [Bool]) {
   require is_endorsed(a, nodes.policy, nodes.signatures)
   require is_endorsed(b, nodes.policy, nodes.signatures)
   require not agree(a.checkpoint, b.checkpoint)
   require both.size == nodes.witnesses.size
   require every index, is_in_both in both {
-    is_in_both == (a.endorsed_by[index] and b.endorsed_by[index])
-  }
-
-  claim every index, member in nodes.witnesses {
-    if both[index] { member is :dishonest }
+    if a.endorsed_by[index] and b.endorsed_by[index] { is_in_both }
   }
 
   claim both.count(is_in => is_in) > nodes.policy.tolerated
   claim nodes.dishonest_count() > nodes.policy.tolerated
 
-  only_the_dishonest_endorse_both(nodes, a, b)                   // So nobody honest is named.
+  only_the_dishonest_endorse_both(nodes, a, b)                   // So none of those is honest.
   groups_overlap(nodes.witnesses, a.endorsed_by, b.endorsed_by)  // So too many are dishonest.
   count_of_both(a.endorsed_by, b.endorsed_by, both)
 }
