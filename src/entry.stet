@@ -30,11 +30,28 @@ pub fn excerpt(entry: Str, length: ExcerptLength?) -> Text {
   if text.char_count() <= kept { entry } else { "{label}: {text.first_chars(kept)}..." }
 }
 
+// The quotation has all of the entry up to and including byte `at`, or shows that it ends there.
+spec fn shows(quotation: Str, entry: Str, at: Int) -> Bool {
+  if at < entry.size {
+    quotation.bytes.starts_with(entry.bytes[..at + 1])
+  } else {
+    quotation == entry
+  }
+}
+
 // The two entries that a proof quotes. Excerpts that are the same would prove nothing, so then
 // both entries are given whole.
 pub fn excerpt_pair(first: Str, second: Str, length: ExcerptLength?) -> (Text, Text) {
   // Entries that differ never look the same.
   claim (result.0 == result.1) == (first == second)
+
+  // Each is shown for as long as the two are the same, and at the first place where they aren't.
+  claim every at in 0..=min(first.size, second.size) {
+    if first.bytes[..at] == second.bytes[..at] {
+      shows(result.0, first, at) and shows(result.1, second, at)
+    }
+  }
+
   claim if excerpt(first, length) == excerpt(second, length) {
     result.0 == first and result.1 == second
   } else {
