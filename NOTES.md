@@ -1,11 +1,5 @@
 # Notes
 
-## Open questions
-- With `--excerpt`, is it right for a proof to quote its two entries whole when their excerpts would
-  be the same? The ticket shortens every long submission. But `rewrite` and `split` alter a real one
-  at its end, so the proof would show the same words twice, against rules 5, 8 and 11. For now those
-  rules win, though such a proof has two long lines. It could instead quote just where they differ.
-
 ## Rules that must always hold
 1. While no more witnesses are dishonest than was stated, any two checkpoints that readers accept
    are equal, or one extends the other.
@@ -32,6 +26,7 @@
 14. A shortened entry always keeps its whole reference, and never has half a character.
 15. When readers are split, the witnesses named are exactly those whom the two named readers'
     listings show endorsing two checkpoints that conflict, one accepted by each reader.
+16. With or without `--excerpt`, a proof shows the first place where its two entries differ.
 
 ## Other rules
 - A threshold that silent witnesses could block is allowed. Let K be the witnesses, less the
@@ -91,8 +86,9 @@
   exactly the first N, even if the last is a space, and `...`, all inside any quotation marks. The
   ` (amended)` of an altered one counts as text. The closing entry is printed whole. N is a whole
   number of at least 1, and like every option's number it has to fit in 64 bits, with a sign.
-- If the two entries that a proof quotes would have the same excerpt, that proof prints both whole.
-  That goes for a conflict and for a broken receipt. A reader's listing is shortened all the same.
+- The excerpts of a proof's two entries are compared without their added full stops. If they're the
+  same, or one is the start of the other, that proof prints both whole, however long they are. That
+  goes for a conflict and for a broken receipt. A reader's listing is shortened all the same.
 - A run of 10,000 entries takes only seconds, even if they're one-sentence submissions from a file,
   with receipts. That's fast enough, and README.md gives the limit.
 - No number of witnesses, readers or entries is refused for its size. A run that's refused more

@@ -68,9 +68,10 @@ even one who refused it, the report ends with a proof:
 
 This prints only the first 12 characters (Unicode code points) of each longer submission, after its
 reference, as in `S2: Keep Elm Par...`. The run itself is the same, and `Register closed` is printed
-whole. If the two entries that a proof quotes would then look the same, it prints both whole, so
-that it still shows how they differ. That's usual when `rewrite` or `split` alters a real
-submission, since they add ` (amended)` at its end.
+whole. If the excerpts of a proof's two entries would be the same apart from the added full stops,
+or one would be the start of the other, it prints both whole, so that it still shows how they
+differ. That always happens when `rewrite` or `split` alters a real submission, since they add
+` (amended)` at its end.
 
 ## What's proved
 
@@ -134,9 +135,9 @@ These hold for any text and any length of excerpt (src/entry.stet and src/proofs
 
 - The excerpt of a longer submission is its whole reference, exactly the first N whole characters of
   its text, and three full stops. Any other submission is left whole, and so is the closing entry.
-- Shortening never turns the two different entries that a proof quotes into the same text. Both are
-  left whole if their excerpts would be the same. They may still differ only by the three full
-  stops, if one has exactly N characters and the other adds to it.
+- The two different entries that a proof quotes never become the same text, and each is kept up to
+  and including the first place where they differ. Both are left whole if one excerpt, without its
+  full stops, would be the start of the other or the same. Otherwise each is shortened as usual.
 
 The proofs leave out three things:
 

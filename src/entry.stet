@@ -21,13 +21,21 @@ pub fn reference_of(entry: Str) -> Int? {
 // How many characters of a submission's text to print. A character is a code point.
 pub type ExcerptLength = Int where it >= 1
 
+// As much of the entry as its excerpt has, without the full stops.
+fn opening(entry: Str, length: ExcerptLength?) -> Str {
+  claim entry.starts_with(result)
+
+  kept = length else return entry
+  (_, some(text)) = entry.cut_text(": ") else return entry
+  entry[..entry.size - text.size + text.first_chars(kept).size]
+}
+
 // The entry as it's printed. With no length, that's all of it.
 pub fn excerpt(entry: Str, length: ExcerptLength?) -> Text {
   claim if length is none or entry == closing_entry { result == entry }
 
-  kept = length else return entry
-  (label, some(text)) = entry.cut_text(": ") else return entry
-  if text.char_count() <= kept { entry } else { "{label}: {text.first_chars(kept)}..." }
+  kept = opening(entry, length)
+  if kept.size == entry.size { entry } else { "{kept}..." }
 }
 
 // The quotation has all of the entry up to and including byte `at`, or shows that it ends there.
@@ -39,8 +47,8 @@ spec fn shows(quotation: Str, entry: Str, at: Int) -> Bool {
   }
 }
 
-// The two entries that a proof quotes. Excerpts that are the same would prove nothing, so then
-// both entries are given whole.
+// The two entries that a proof quotes. If one excerpt is just the start of the other, apart from
+// its full stops, they wouldn't show what changed, so then both entries are given whole.
 pub fn excerpt_pair(first: Str, second: Str, length: ExcerptLength?) -> (Text, Text) {
   // Entries that differ never look the same.
   claim (result.0 == result.1) == (first == second)
@@ -52,12 +60,15 @@ pub fn excerpt_pair(first: Str, second: Str, length: ExcerptLength?) -> (Text, T
     }
   }
 
-  claim if excerpt(first, length) == excerpt(second, length) {
+  claim if opening(first, length).starts_with(opening(second, length))
+      or opening(second, length).starts_with(opening(first, length)) {
     result.0 == first and result.1 == second
   } else {
     result.0 == excerpt(first, length) and result.1 == excerpt(second, length)
   }
 
-  excerpts = (excerpt(first, length), excerpt(second, length))
-  if excerpts.0 == excerpts.1 { (first, second) } else { excerpts }
+  ours = opening(first, length)
+  theirs = opening(second, length)
+  if ours.starts_with(theirs) or theirs.starts_with(ours) { return (first, second) }
+  (excerpt(first, length), excerpt(second, length))
 }

@@ -34,11 +34,15 @@ test "an excerpt has the whole reference, and then whole characters" (index: u32
 }
 
 test excerpt_pair {
-  "S1: Keep it", "S1: Keep out", none => ("S1: Keep it", "S1: Keep out")
-  "S1: Keep it", "S1: Keep out", 5    => ("S1: Keep it", "S1: Keep out")
-  "S1: Keep it", "S1: Keep out", 6    => ("S1: Keep i...", "S1: Keep o...")
-  "S1: Keep it", "S2: Keep it", 1     => ("S1: K...", "S2: K...")
-  "S1: No", "S1: No (amended)", 1     => ("S1: No", "S1: No (amended)")
-  "S1: No", "S1: No (amended)", 2     => ("S1: No", "S1: No...")
-  "S1: No", "Register closed", 1      => ("S1: N...", "Register closed")
+  "S1: Keep it", "S1: Keep out", none   => ("S1: Keep it", "S1: Keep out")
+  "S1: Keep it", "S1: Keep out", 5      => ("S1: Keep it", "S1: Keep out")
+  "S1: Keep it", "S1: Keep out", 6      => ("S1: Keep i...", "S1: Keep o...")
+  "S1: Keep it", "S2: Keep it", 1       => ("S1: K...", "S2: K...")
+  "S1: No", "S1: No (amended)", 1       => ("S1: No", "S1: No (amended)")
+  "S1: No", "S1: No (amended)", 2       => ("S1: No", "S1: No (amended)")
+  "S1: No (amended)", "S1: No", 3       => ("S1: No (amended)", "S1: No")
+  "S1: No...", "S1: No... (amended)", 5 => ("S1: No...", "S1: No... (amended)")
+  "S1: No...", "S1: No, never", 5       => ("S1: No...", "S1: No, n...")
+  "S1: Dŷ Croes", "S1: Dŵr", 2          => ("S1: Dŷ...", "S1: Dŵ...")
+  "S1: No", "Register closed", 1        => ("S1: N...", "Register closed")
 }

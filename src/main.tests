@@ -1336,7 +1336,7 @@ test "every kind of proof quotes both whole if one excerpt only adds a space" wi
 }
 
 // A line of a report, with any submission in it shortened as the ticket words it.
-fn shortened(line: Str, length: Int) -> Text {
+fn shortened(line: Str, length: Int, stops: Str) -> Text {
   if not line.starts_with(" ") or line.starts_with("  round ") or line.starts_with("  Receipts ") {
     return line
   }
@@ -1346,18 +1346,25 @@ fn shortened(line: Str, length: Int) -> Text {
   closing_mark = if before.has('"') { "\"" } else { "" }
   characters = rest.trim_suffix(closing_mark).char_list()
   if characters.size <= length { return line }
-  "{before}: {characters[..length].map(character => "{character}").join("")}...{closing_mark}"
+  "{before}: {characters[..length].map(character => "{character}").join("")}{stops}{closing_mark}"
 }
 
-fn quotation(line: Str) -> Text? { try line.cut('"').1 }
+// What a line quotes, shortened but with no full stops added.
+fn quotation(line: Str, length: Int) -> Text? {
+  quoted = try line.cut('"').1
+  shortened(line, length, stops: "")[line.size - quoted.size..].trim_suffix("\"")
+}
 
 // What a report becomes with --excerpt. A proof's two quotations are on neighboring lines.
 fn with_excerpts(whole: Str, length: Int) -> Text {
   lines = whole.lines()
-  var short = lines.map(line => shortened(line, length))
+  var short = lines.map(line => shortened(line, length, stops: "..."))
   for at in 1..lines.size {
     is_quoting = lines[at].contains(" has \"") or lines[at].starts_with("  and a checkpoint ")
-    if is_quoting and quotation(short[at - 1]) == quotation(short[at]) {
+    if is_quoting
+        and quotation(lines[at - 1], length) is some(a)
+        and quotation(lines[at], length) is some(b)
+        and (a.starts_with(b) or b.starts_with(a)) {
       short[at - 1] = lines[at - 1]
       short[at] = lines[at]
     }
