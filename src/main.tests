@@ -579,6 +579,49 @@ test "a file that can't be used is refused" with scenarios {
   })
 }
 
+test "a line of no-break spaces or byte order marks gets no reference and no receipt"
+    with scenarios {
+  arguments = "--submissions joined.txt --receipts --witnesses 1 --dishonest 0 --readers 1"
+    + " --loss 0 --publisher honest"
+  file = "\u{feff}Keep Ashford whole\r\n\u{feff}\r\nMove the line east\r\n\u{a0}\r\n"
+    + " \u{a0}\t\u{feff}\u{a0} \r\n\u{a0}Leave ward\u{a0}5 alone\u{a0}\r\n"
+  expected = """
+    Readers require endorsements from 1 of 1 witnesses, which is safe if no more than 0 of them lie.
+    Publisher: honest
+    Dishonest witnesses: none
+    Lagging witnesses: none
+    Messages: 25 sent, 0 lost
+
+    Reader 1 accepted 4 checkpoints
+      length 1, endorsed by 1
+        1. S1: Keep Ashford whole
+      length 2, endorsed by 1
+        2. S2: Move the line east
+      length 3, endorsed by 1
+        3. S3: \u{a0}Leave ward\u{a0}5 alone\u{a0}
+      length 4, endorsed by 1
+        4. Register closed
+      Receipts confirmed: S1 to S3
+      Receipts broken: none
+      Receipts waiting: none
+
+    Nobody holds proof of conflicting histories.
+
+    All accepted checkpoints are on one history.
+
+    Nobody holds proof of a broken receipt.
+
+    """
+  with_tool(() => {
+    write_file("joined.txt", file)
+    expect run_command(arguments) == CommandResult { stdout: expected }
+
+    write_file("blank.txt", "\u{a0}\n\u{feff}\n")
+    expect run_command("--submissions blank.txt")
+      == refused("--submissions: the file has no submissions")
+  })
+}
+
 test "a broken receipt in any reader's listing exits with 4" with scenarios {
   // Reader 1 hears too little to accept the entry that was rewritten.
   arguments = "--receipts --witnesses 1 --dishonest 0 --corrupt 1 --publisher rewrite --entries 2"
