@@ -37,3 +37,28 @@ test "the first line with a control character is named, counting empty lines too
   line = each("{control}", "{control}b", "b\t{control}", "b{control}c", "b\rc")
   expect Submissions.parse("\u{feff}a\r\n\n{line}\n\u{7}") fails :control_character(3)
 }
+
+table Piece        | text: Str  | is_blank: Bool {
+  space            | " "        | true
+  tab              | "\t"       | true
+  no_break_space   | "\u{a0}"   | true
+  byte_order_mark  | "\u{feff}" | true
+  letter           | "à"        | false  // Its last byte is the same as a no-break space's.
+  zero_width_space | "\u{200b}" | false
+  narrow_space     | "\u{202f}" | false
+}
+
+test "a line is a submission exactly when it has something that isn't blank" (
+  lines: List<List<Piece>>,
+  is_from_windows: Bool,
+) {
+  ending = if is_from_windows { "\r\n" } else { "\n" }
+  var file = "First", expected: List<Text> = ["First"]
+  for pieces in lines {
+    line = pieces.map(piece => piece.text).join("")
+    file.add("{ending}{line}")
+    if not pieces.all(piece => piece.is_blank) { expected.push(line.trim_chars(ascii_set(" \t"))) }
+  }
+
+  expect parsed(file) == expected and parsed("{file}{ending}") == expected
+}
