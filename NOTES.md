@@ -1,5 +1,10 @@
 # Notes
 
+## Open questions
+- Should a line of no-break spaces or byte order marks be skipped if it also has a stray carriage
+  return at either end, as with an ending of CR CR LF? The ticket doesn't list that character, but
+  it's ignored at the ends of every line, so for now such a line is skipped.
+
 ## Rules that must always hold
 1. While no more witnesses are dishonest than was stated, any two checkpoints that readers accept
    are equal, or one extends the other.
@@ -62,8 +67,9 @@
   register. It's refused without `--receipts`.
 - A file of submissions is UTF-8, with one on each line. A byte order mark at its start is ignored,
   and so are spaces, tabs and carriage returns at either end of a line. Lines that are then empty
-  are skipped. Submission K becomes the entry `SK: TEXT`, and `rewrite` and `split` alter it by
-  adding ` (amended)`.
+  are skipped, as are those with only no-break spaces (U+00A0), byte order marks (U+FEFF), spaces
+  and tabs. Any other line keeps its no-break spaces. Submission K becomes the entry `SK: TEXT`, and
+  `rewrite` and `split` alter it by adding ` (amended)`.
 - `--submissions` is refused with `--entries`, or if the file is unreadable, isn't UTF-8, has no
   submissions, or has one with a control character other than a tab. Those are U+0000 to U+001F and
   U+007F to U+009F, so they include a carriage return inside a line. The message names the first

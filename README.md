@@ -43,8 +43,10 @@ a receipt.
     tmp/main --submissions letters.txt                              # UTF-8, one on each line
     tmp/main --submissions letters.txt --receipts --publisher omit  # one is never published
 
-Submission K becomes the entry `SK: TEXT`. Empty lines are skipped, and a control character other
-than a tab is refused. The program reads no other file.
+Submission K becomes the entry `SK: TEXT`. Empty lines are skipped, and so are those that have only
+spaces, tabs, no-break spaces (U+00A0) and byte order marks (U+FEFF). Other invisible characters,
+such as a zero-width space, still make a submission. A control character other than a tab is
+refused. The program reads no other file.
 
 With `--receipts`, the publisher signs a receipt for each submission, real or made up, and ends the
 register with `Register closed`. Each reader's listing then ends like this:

@@ -22,11 +22,16 @@ pub fn Submissions.parse(file: Str) -> Submissions {
       fail Unusable.control_character(index + 1)
     }
 
-    if not text.is_empty() { texts.push(text) }
+    if not looks_empty(text) { texts.push(text) }
   }
 
   if texts.is_empty() { fail Unusable.no_submissions }
   :real(texts)
+}
+
+// The last two are a no-break space and a byte order mark. `is_blank` would take in more.
+fn looks_empty(text: Str) -> Bool {
+  text.chars.all(character => character is ' ' | '\t' | '\u{a0}' | '\u{feff}')
 }
 
 pub fn Submissions.count(self) -> Count {

@@ -24,8 +24,13 @@ test "padding, empty lines and a byte order mark at the start are ignored" {
 }
 
 test "nothing else is ignored" {
-  expect parsed("\u{feff}\u{feff}a\n\u{feff}b\n\u{a0}\nc\u{2028}d\u{200f}")
-    == ["\u{feff}a", "\u{feff}b", "\u{a0}", "c\u{2028}d\u{200f}"]
+  expect parsed("\u{feff}\u{feff}a\n\u{feff}b\n\u{a0}\u{200b}\nc\u{2028}d\u{200f}")
+    == ["\u{feff}a", "\u{feff}b", "\u{a0}\u{200b}", "c\u{2028}d\u{200f}"]
+}
+
+test "a line that looks empty may have carriage returns at its ends, but not inside" {
+  expect parsed("a\n\u{a0}\r\r\n\r\u{feff}\nb\n\u{a0}\r") == ["a", "b"]
+  expect Submissions.parse("a\n\u{a0}\n\u{a0}\r\u{a0}") fails :control_character(3)
 }
 
 test "a file with no submissions is refused" {
