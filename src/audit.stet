@@ -1,6 +1,6 @@
 // Nodes compare what they hold, which shows up a publisher that told each a consistent story.
 import ./checkpoint { Checkpoint, Conflict, agree, extends, find_conflict }
-import ./nodes { Nodes, only_the_dishonest_endorse_both, too_many_signed_both }
+import ./nodes { Nodes, double_signers_are_dishonest }
 import ./reader { Reader }
 
 // `first` and `second` are the indexes of those that hold the conflict's two checkpoints.
@@ -118,30 +118,11 @@ pub fn find_split(nodes: Nodes) -> Split? {
     }
   }
 
-  prove every a in first.accepted {
-    every b in second.accepted {
-      if not agree(a.checkpoint, b.checkpoint) {
-        every witness, member in nodes.witnesses {
-          if a.endorsed_by[witness] and b.endorsed_by[witness] { member is :dishonest }
-        }
-      }
-    }
-  } by {
-    only_the_dishonest_endorse_both(nodes, a, b)
-  }
-
-  proof too_many_signed_both(
-    nodes,
-    first.accepted[first.accepted.size - 1],
-    second.accepted[second.accepted.size - 1],
-    signed_both,
-  )
+  proof double_signers_are_dishonest(nodes, first, second, signed_both)
   Split { readers: found, signed_both }
 }
 
 // The witness endorsed some checkpoint that the reader accepted, and that has the entry at `index`.
 fn has_endorsed_entry(witness: Size, reader: Reader, index: Size) -> Bool {
-  reader.accepted.any(
-    accepted => accepted.checkpoint.length > index and accepted.endorsed_by[witness]
-  )
+  reader.accepted.any(it => it.checkpoint.length > index and it.endorsed_by[witness])
 }

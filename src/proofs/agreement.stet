@@ -19,7 +19,7 @@ proof fn groups_overlap(witnesses: [Member], a: [Bool], b: [Bool]) {
   }
 }
 
-pub proof fn only_the_dishonest_endorse_both(nodes: Nodes, a: Acceptance, b: Acceptance) {
+proof fn only_the_dishonest_endorse_both(nodes: Nodes, a: Acceptance, b: Acceptance) {
   require is_endorsed(a, nodes.policy, nodes.signatures)
   require is_endorsed(b, nodes.policy, nodes.signatures)
   require not agree(a.checkpoint, b.checkpoint)
@@ -54,20 +54,39 @@ proof fn count_of_both(a: [Bool], b: [Bool], both: [Bool]) {
   }
 }
 
-// If two endorsed checkpoints conflict, too many witnesses signed both. `both` has at least those.
-pub proof fn too_many_signed_both(nodes: Nodes, a: Acceptance, b: Acceptance, both: [Bool]) {
-  require is_endorsed(a, nodes.policy, nodes.signatures)
-  require is_endorsed(b, nodes.policy, nodes.signatures)
-  require not agree(a.checkpoint, b.checkpoint)
+// If two readers' histories conflict, nobody honest endorsed both, and too many witnesses did.
+// `both` has at least those who endorsed the last checkpoint of each.
+pub proof fn double_signers_are_dishonest(
+  nodes: Nodes,
+  first: Reader,
+  second: Reader,
+  both: [Bool],
+) {
+  require nodes.readers.has(first), nodes.readers.has(second)
+  require not agree(first.latest(), second.latest())
+
+  spec ours = first.accepted[first.accepted.size - 1]
+  spec theirs = second.accepted[second.accepted.size - 1]
+
   require both.size == nodes.witnesses.size
   require every index, is_in_both in both {
-    if a.endorsed_by[index] and b.endorsed_by[index] { is_in_both }
+    if ours.endorsed_by[index] and theirs.endorsed_by[index] { is_in_both }
+  }
+
+  claim every a in first.accepted {
+    every b in second.accepted {
+      if not agree(a.checkpoint, b.checkpoint) {
+        every index, member in nodes.witnesses {
+          if a.endorsed_by[index] and b.endorsed_by[index] { member is :dishonest }
+        }
+      }
+    }
   }
 
   claim both.count(is_in => is_in) > nodes.policy.tolerated
   claim nodes.dishonest_count() > nodes.policy.tolerated
 
-  only_the_dishonest_endorse_both(nodes, a, b)                   // So none of those is honest.
-  groups_overlap(nodes.witnesses, a.endorsed_by, b.endorsed_by)  // So too many are dishonest.
-  count_of_both(a.endorsed_by, b.endorsed_by, both)
+  // So too many are dishonest.
+  groups_overlap(nodes.witnesses, ours.endorsed_by, theirs.endorsed_by)
+  count_of_both(ours.endorsed_by, theirs.endorsed_by, both)
 }
