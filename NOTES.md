@@ -95,7 +95,9 @@
 - The excerpts of a proof's two entries are compared without their added full stops. If they're the
   same, or one is the start of the other, that proof prints both whole, however long they are. That
   goes for a conflict and for a broken receipt. A reader's listing is shortened all the same.
-- A run of 10,000 entries takes only seconds, even if they're one-sentence submissions from a file,
-  with receipts. That's fast enough, and README.md gives the limit.
+- A run of 10,000 entries takes only seconds, even if they're whole letters from a file, with
+  receipts. That's fast enough, and README.md gives the limit.
+- On 10,000 letters of 2,500 characters, no publisher takes more than three times as long as the
+  honest one, whatever the target, with or without receipts.
 - No number of witnesses, readers or entries is refused for its size. A run that's refused more
   memory says so, and exits with 102. The system may kill it first.

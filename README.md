@@ -177,8 +177,19 @@ options are known to cause any of those.
 - That a run's results include every proof that was kept, and that the comparison at the end goes
   through the readers before the witnesses.
 
-The rules are in src/witness.stet, src/reader.stet, src/policy.stet and src/receipts.stet. Histories
-are compared entry by entry, so a run's time grows with the square of the number of submissions:
-10,000 take about 5 seconds, and 60,000 about 3 minutes, which is the practical limit. More
-witnesses or readers multiply that. With receipts, 10,000 sentences of 200 letters take about as
-long, or twice as long if one of the last is omitted.
+The rules are in src/witness.stet, src/reader.stet, src/policy.stet and src/receipts.stet.
+
+## How long it takes
+
+Histories are compared entry by entry, so a run's time grows with the square of the number of
+submissions. More witnesses or readers multiply that, but the length of a letter hardly matters.
+
+| Submissions | Time |
+|-|-|
+| 10,000 whole letters of 2,500 characters | about 3 seconds, or 5 with receipts |
+| 30,000 such letters, with receipts | about 40 seconds |
+| 60,000 made-up ones, which is the practical limit | about 2 minutes |
+
+A cheating publisher takes about as long as the honest one, or less. That's only tested:
+test/letters.sh fails if one takes three times as long on the 10,000 letters, and
+slow/every_publisher.sh tries more targets, with and without receipts.
