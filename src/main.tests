@@ -2,11 +2,11 @@
 import server/scenarios { CommandResult, run_command, write_file }
 import ./helpers { Draw, Small }
 
-fn with_tool(scene: fn()) { scenarios.run(main, autostart: false, scene) }
+pub fn with_tool(scene: fn()) { scenarios.run(main, autostart: false, scene) }
 
 const small = "--witnesses 3 --dishonest 1 --lagging 0 --loss 0 --readers 1 --entries 2"
 
-fn refused(reason: Str) -> CommandResult {
+pub fn refused(reason: Str) -> CommandResult {
   CommandResult { exit_code: 2, stderr: "witnesses: {reason}\n" }
 }
 
@@ -285,20 +285,6 @@ test "the trace shows refusals and losses, and doesn't change the run" with scen
   })
 }
 
-test "a safe threshold is the one that readers require" with scenarios {
-  with_tool(() => {
-    for threshold in 5..=7 {
-      result = run_command("--threshold {threshold} --publisher honest --lagging 0 --loss 0")
-      expect result.exit_code == 0
-      expect result.stdout.starts_with("Readers require endorsements from {threshold} of 7 ")
-
-      // The publisher announces a checkpoint as soon as it has enough endorsements.
-      accepted = result.stdout.lines().filter(line => line.starts_with("  length "))
-      expect accepted.size == 2 * 6 and accepted.all(line => line.count(", ") == threshold)
-    }
-  })
-}
-
 test "dropping the last entry isn't a conflict" with scenarios {
   arguments = "--witnesses 4 --dishonest 1 --publisher remove --entries 2 --target 2 --loss 0"
   expected = """
@@ -397,114 +383,6 @@ test "a threshold that silence could block is allowed, with a warning" with scen
     """
   with_tool(() => {
     expect run_command(arguments) == CommandResult { stdout: expected }
-  })
-}
-
-test "a higher threshold holds off an attack that beats the default" with scenarios {
-  with_tool(() => {
-    expect run_command("--corrupt 4").exit_code == 1
-    expect run_command("--corrupt 4 --threshold 6").exit_code == 0
-    expect run_command("--corrupt 5 --threshold 6").exit_code == 1
-  })
-}
-
-// The whole of what the command should print for a scenario.
-fn report_of(scenario: Scenario) -> Text {
-  outcome = simulation.run(scenario)
-  report.describe_scenario(scenario)
-    + outcome.events.map(event => report.describe_event(event)).join("")
-    + report.describe_outcome(outcome)
-}
-
-test "every option reaches the simulation" with scenarios {
-  // No two numbers are the same, and none is its option's default.
-  arguments = "--witnesses 13 --dishonest 1 --threshold 10 --corrupt 3 --lagging 6 --lag 2"
-    + " --loss 15 --readers 4 --entries 8 --publisher rewrite --target 5 --seed -9 --trace"
-  scenario = Scenario {
-    policy: Policy(13, 1, 10),
-    corrupt: 3,
-    lagging: 6,
-    lag: 2,
-    loss: 15,
-    readers: 4,
-    submissions: :made_up(8),
-    conduct: :rewrite,
-    target: 5,
-    seed: -9,
-    is_traced: true,
-  }
-
-  with_tool(() => {
-    expect run_command(arguments) == CommandResult { stdout: report_of(scenario) }
-  })
-}
-
-test "the defaults are those that --help gives" with scenarios {
-  fixed = "--witnesses 7 --dishonest 2 --lag 3 --loss 10 --readers 2 --entries 6 --publisher split"
-  given = "--witnesses 11 --dishonest 4 --entries 7"
-  with_tool(() => {
-    expect run_command("--trace") == run_command("--trace {fixed} --seed 1")
-    expect run_command(given)
-      == run_command("{given} --threshold 8 --corrupt 4 --lagging 3 --target 4")
-  })
-}
-
-test "unsafe thresholds are refused" with scenarios {
-  with_tool(() => {
-    expect run_command("--threshold 4") == refused(
-      "--threshold is too low: it must be at least 5 when 2 of 7 witnesses may be dishonest"
-    )
-    expect run_command("--dishonest 7")
-      == refused("no threshold is safe when 7 of 7 witnesses may be dishonest")
-  })
-}
-
-test "options that make no sense are refused" with scenarios {
-  with_tool(() => {
-    expect run_command("--threshold 8")
-      == refused("--threshold is above --witnesses, so nothing could be accepted")
-    expect run_command("--corrupt 8") == refused("--corrupt is above --witnesses")
-    expect run_command("--lagging 8") == refused("--lagging is above --witnesses")
-    expect run_command("--target 7") == refused("--target is above --entries")
-    for arguments in ["--witnesses 0", "--readers 0", "--entries 0", "--loss 101", "--lag -1"] {
-      result = run_command(arguments)
-      expect result.exit_code == 2 and result.stdout == ""
-    }
-  })
-}
-
-fn given_twice(option: Str) -> CommandResult { refused("{option} was given twice (see --help)") }
-
-test "a second file of submissions is refused, and doesn't replace the first" with scenarios {
-  arguments = "--submissions post.txt --submissions email.txt --receipts --publisher honest"
-  with_tool(() => {
-    write_file("post.txt", "Keep Ashford whole\nMove the line east\n")
-    write_file("email.txt", "Leave Dunmore alone\n")
-    expect run_command(arguments) == given_twice("--submissions")
-  })
-}
-
-test "every option that takes a value is refused if it's given twice" with scenarios {
-  joint = each(" ", "=")
-  with_tool(() => {
-    expect run_command("--dishonest 3 --seed 2 --dishonest 1") == given_twice("--dishonest")
-
-    help = run_command("--help").stdout
-    var tried = 0
-    for line in help.lines() {
-      [option, "N" | "PATH" | "NAME", ..] = line.words().list() else continue
-      value = if option == "--publisher" { "honest" } else { "5" }
-      expect run_command("{option} {value} {option}{joint}{value}") == given_twice(option)
-      tried += 1
-    }
-
-    expect tried == help.count("\n  --") - 2  // That's all but --receipts and --trace.
-  })
-}
-
-test "repeating --receipts or --trace is harmless" with scenarios {
-  with_tool(() => {
-    expect run_command("--receipts --trace --receipts --trace") == run_command("--receipts --trace")
   })
 }
 
@@ -947,12 +825,6 @@ test "omitting the only submission leaves just the closing entry" with scenarios
   with_tool(() => {
     result = run_command("--receipts --publisher omit --entries 1 --witnesses 1 --dishonest 0")
     expect result.exit_code == 4 and result.stdout.contains(expected)
-  })
-}
-
-test "omit is refused without receipts" with scenarios {
-  with_tool(() => {
-    expect run_command("--publisher omit") == refused("--publisher omit needs --receipts")
   })
 }
 
