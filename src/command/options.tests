@@ -1,5 +1,6 @@
 // What the options mean, and their defaults.
-import server/scenarios { CommandResult, run_command }
+import server/scenarios { CommandResult, run_command, write_file }
+import /src/entry { ExcerptLength }
 import /src/main { with_tool }
 import /src/policy { Policy }
 import /src/report
@@ -7,18 +8,29 @@ import /src/scenario { Scenario }
 import /src/simulation
 
 // The whole of what the command should print for a scenario.
-fn report_of(scenario: Scenario) -> Text {
+fn report_of(scenario: Scenario, excerpt_length: ExcerptLength? = none) -> Text {
   outcome = simulation.run(scenario)
   report.describe_scenario(scenario)
     + outcome.events.map(event => report.describe_event(event)).join("")
-    + report.describe_outcome(outcome)
+    + report.describe_outcome(outcome, excerpt_length)
 }
 
-test "every option reaches the simulation" with scenarios {
+// The line of --help for each option, by the option's name.
+fn read_help() -> Map<Text, Text> {
+  var lines = Map<Text, Text>()
+  for line in run_command("--help").stdout.lines() {
+    if line.starts_with("  --") { lines[line.trim().cut(' ').0] = line }
+  }
+
+  lines
+}
+
+test "every option reaches the simulation or the report" with scenarios {
   // No two numbers are the same, and none is its option's default.
-  arguments = "--witnesses 13 --dishonest 1 --threshold 10 --corrupt 3 --lagging 6 --lag 2"
-    + " --loss 15 --readers 4 --entries 8 --publisher rewrite --target 5 --seed -9 --trace"
-  scenario = Scenario {
+  common = "--witnesses 13 --dishonest 1 --threshold 10 --corrupt 3 --lagging 6 --lag 2"
+    + " --loss 15 --readers 4 --publisher rewrite --target 5 --seed -9 --trace"
+  made_up_arguments = "{common} --entries 8"
+  made_up = Scenario {
     policy: Policy(13, 1, 10),
     corrupt: 3,
     lagging: 6,
@@ -32,16 +44,52 @@ test "every option reaches the simulation" with scenarios {
     is_traced: true,
   }
 
+  // A file can't be given with --entries, so it takes a second run.
+  real_arguments = "{common} --submissions letters --receipts --excerpt 7"
+  letters = List.filled_by(9, index => "Ward {index} should stay whole")
+  real = Scenario { ..made_up, submissions: :real(letters), has_receipts: true }
+
   with_tool(() => {
-    expect run_command(arguments) == CommandResult { stdout: report_of(scenario) }
+    write_file("letters", letters.join("\n"))
+    expect run_command(made_up_arguments) == CommandResult { stdout: report_of(made_up) }
+    expect run_command(real_arguments)
+      == CommandResult { stdout: report_of(real, excerpt_length: 7) }
+
+    used = "{made_up_arguments} {real_arguments}"
+    expect read_help().keys().filter(option => not used.words().has(option)).is_empty()
   })
 }
 
+// What a line of --help gives as "(X by default)" or "(default: X)".
+fn default_in(line: Str) -> Str? {
+  if line.cut_text("(default: ").1 is some(rest) { return rest.cut(')').0 }
+  before = try line.strip_suffix(" by default)")
+  before.cut_last('(').1
+}
+
 test "the defaults are those that --help gives" with scenarios {
-  fixed = "--witnesses 7 --dishonest 2 --lag 3 --loss 10 --readers 2 --entries 6 --publisher split"
-  given = "--witnesses 11 --dishonest 4 --entries 7"
   with_tool(() => {
-    expect run_command("--trace") == run_command("--trace {fixed} --seed 1")
+    defaults = read_help().filter_map((option, line) => "{option} {try default_in(line)}")
+    expect defaults == [
+      "--witnesses 7",
+      "--dishonest 2",
+      "--threshold the lowest that's safe",
+      "--corrupt the stated number",
+      "--lagging a third",
+      "--lag 3",
+      "--loss 10",
+      "--readers 2",
+      "--entries 6",
+      "--publisher split",
+      "--target the middle one",
+      "--seed 1",
+    ]
+
+    fixed = defaults.filter(it => it.words().count() == 2).join(" ")
+    expect run_command("--trace") == run_command("--trace {fixed}")
+
+    // Those that it gives in words follow from the other options.
+    given = "--witnesses 11 --dishonest 4 --entries 7"
     expect run_command(given)
       == run_command("{given} --threshold 8 --corrupt 4 --lagging 3 --target 4")
   })
