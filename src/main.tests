@@ -4,35 +4,29 @@ import ./helpers { Draw, Small }
 
 pub fn with_tool(scene: fn()) { scenarios.run(main, autostart: false, scene) }
 
-const small = "--witnesses 3 --dishonest 1 --lagging 0 --loss 0 --readers 1 --entries 2"
+pub const small = "--witnesses 3 --dishonest 1 --lagging 0 --loss 0 --readers 1 --entries 2"
 
 pub fn refused(reason: Str) -> CommandResult {
   CommandResult { exit_code: 2, stderr: "witnesses: {reason}\n" }
 }
 
-test "it prints each reader's checkpoints" with scenarios {
-  expected = """
-    Readers require endorsements from 3 of 3 witnesses, which is safe if no more than 1 of them lie.
-    Warning: 1 silent witness would block every checkpoint.
-    Publisher: honest
-    Dishonest witnesses: 3
-    Lagging witnesses: none
-    Messages: 25 sent, 0 lost
+const reports = embed "command/reports/"
 
-    Reader 1 accepted 2 checkpoints
-      length 1, endorsed by 1, 2, 3
-        1. S1: Keep Ashford in the North district
-      length 2, endorsed by 1, 2, 3
-        2. S2: Keep Birch Vale in the South district
+// A run that prints exactly what's in command/reports/NAME.txt.
+pub fn saved_report(name: Str, exit_code: Int = 0) -> CommandResult {
+  (_, contents) = reports.first_where(it => it.0 == "{name}.txt") else panic("no such report")
+  CommandResult { exit_code, stdout: contents.utf8() else panic("the report isn't UTF-8") }
+}
 
-    Nobody holds proof of conflicting histories.
+// The run printed each of these whole lines, in this order, perhaps with others between them.
+pub fn has_lines(result: CommandResult, key_lines: Str) -> Bool {
+  wanted = key_lines.lines()
+  var found = 0
+  for line in result.stdout.lines() {
+    if wanted.get(found) == line { found += 1 }
+  }
 
-    All accepted checkpoints are on one history.
-
-    """
-  with_tool(() => {
-    expect run_command("{small} --publisher honest") == CommandResult { stdout: expected }
-  })
+  found == wanted.size
 }
 
 test "a proof names the first entry that differs" with scenarios {
@@ -201,14 +195,6 @@ test "the default run compares reader 1 with reader 2" with scenarios {
   with_tool(() => { expect run_command("") == CommandResult { stdout: expected } })
 }
 
-test "the heading doesn't tell of a split that has nobody to deceive" with scenarios {
-  with_tool(() => {
-    printed = run_command("--witnesses 2 --dishonest 0 --readers 1 --trace").stdout
-    expect not printed.contains("altered")
-    expect printed.lines()[1] == "Publisher: honest, since a split would have nobody to deceive"
-  })
-}
-
 test "beyond the stated number, it names the entry and the witnesses" with scenarios {
   expected = """
     READERS 1 AND 2 ACCEPTED CONFLICTING HISTORIES
@@ -271,17 +257,6 @@ test "a witness who endorsed both histories is named, though it missed the last 
     """
   with_tool(() => {
     expect run_command("--corrupt 4") == CommandResult { exit_code: 1, stdout: expected }
-  })
-}
-
-test "the trace shows refusals and losses, and doesn't change the run" with scenarios {
-  with_tool(() => {
-    traced = run_command("--trace").stdout
-    expect traced.contains("reader 2 refuses altered length 6: it has 4 real endorsers\n")
-    expect traced.contains("Messages: ") and traced.contains(" {traced.count(" is lost")} lost\n")
-
-    untraced = traced.lines().filter(line => not line.starts_with("  round "))
-    expect untraced == run_command("").stdout.lines()
   })
 }
 
@@ -351,38 +326,6 @@ test "one more dishonest witness than was stated can be played, and a split exit
     """
   with_tool(() => {
     expect run_command(arguments) == CommandResult { exit_code: 1, stdout: expected }
-  })
-}
-
-test "a threshold that silence could block is allowed, with a warning" with scenarios {
-  arguments = "--threshold 6 --publisher honest --entries 2 --loss 0"
-  expected = """
-    Readers require endorsements from 6 of 7 witnesses, which is safe if no more than 2 of them lie.
-    Warning: 2 silent witnesses would block every checkpoint.
-    Publisher: honest
-    Dishonest witnesses: 6, 7
-    Lagging witnesses: 1, 2
-    Messages: 53 sent, 0 lost
-
-    Reader 1 accepted 2 checkpoints
-      length 1, endorsed by 2, 3, 4, 5, 6, 7
-        1. S1: Keep Ashford in the North district
-      length 2, endorsed by 1, 3, 4, 5, 6, 7
-        2. S2: Keep Birch Vale in the South district
-
-    Reader 2 accepted 2 checkpoints
-      length 1, endorsed by 2, 3, 4, 5, 6, 7
-        1. S1: Keep Ashford in the North district
-      length 2, endorsed by 1, 3, 4, 5, 6, 7
-        2. S2: Keep Birch Vale in the South district
-
-    Nobody holds proof of conflicting histories.
-
-    All accepted checkpoints are on one history.
-
-    """
-  with_tool(() => {
-    expect run_command(arguments) == CommandResult { stdout: expected }
   })
 }
 
