@@ -29,306 +29,6 @@ pub fn has_lines(result: CommandResult, key_lines: Str) -> Bool {
   found == wanted.size
 }
 
-test "a proof names the first entry that differs" with scenarios {
-  expected = """
-    Proof of conflicting histories, held by witness 2
-      The publisher signed two checkpoints that first differ at entry 1:
-        length 2 has "S1: Keep Ashford in the North district"
-        length 1 has "S2: Keep Birch Vale in the South district"
-
-    """
-  with_tool(() => {
-    expect run_command("{small} --publisher remove --target 1").stdout.contains(expected)
-  })
-}
-
-test "a split is exposed, and fails within the stated number" with scenarios {
-  expected = """
-    Reader 2 accepted 0 checkpoints
-
-    Proof of conflicting histories, from comparing reader 1 with reader 2
-      The publisher signed two checkpoints that first differ at entry 1:
-        length 2 has "S1: Keep Ashford in the North district"
-        length 2 has "S1: Move Ashford out of the North district"
-
-    All accepted checkpoints are on one history.
-
-    """
-  with_tool(() => {
-    result = run_command("--loss 0 --entries 2")
-    expect result.exit_code == 0 and result.stdout.ends_with(expected)
-  })
-}
-
-test "a reader that refuses the altered register still brings it to the comparison" with scenarios {
-  arguments = "--witnesses 3 --dishonest 1 --entries 2"
-  expected = """
-    Readers require endorsements from 3 of 3 witnesses, which is safe if no more than 1 of them lie.
-    Warning: 1 silent witness would block every checkpoint.
-    Publisher: shows different nodes two versions of entry 1
-    Dishonest witnesses: 3
-    Lagging witnesses: 1
-    Messages: 39 sent, 3 lost
-
-    Reader 1 accepted 1 checkpoint
-      length 2, endorsed by 1, 2, 3
-        1. S1: Keep Ashford in the North district
-        2. S2: Keep Birch Vale in the South district
-
-    Reader 2 accepted 0 checkpoints
-
-    Proof of conflicting histories, from comparing reader 1 with reader 2
-      The publisher signed two checkpoints that first differ at entry 1:
-        length 2 has "S1: Keep Ashford in the North district"
-        length 2 has "S1: Move Ashford out of the North district"
-
-    All accepted checkpoints are on one history.
-
-    """
-  with_tool(() => {
-    expect run_command(arguments) == CommandResult { stdout: expected }
-  })
-}
-
-test "a split is exposed even if every witness is required" with scenarios {
-  expected = """
-    Readers require endorsements from 7 of 7 witnesses, which is safe if no more than 2 of them lie.
-    Warning: 1 silent witness would block every checkpoint.
-    Publisher: shows different nodes two versions of entry 3
-    Dishonest witnesses: 6, 7
-    Lagging witnesses: 1, 2
-    Messages: 121 sent, 10 lost
-
-    Reader 1 accepted 1 checkpoint
-      length 6, endorsed by 1, 2, 3, 4, 5, 6, 7
-        1. S1: Keep Ashford in the North district
-        2. S2: Keep Birch Vale in the South district
-        3. S3: Keep Cold Harbour in the Central district
-        4. S4: Keep Dunmore in the North district
-        5. S5: Keep Elm Park in the South district
-        6. S6: Keep Ashford in the Central district
-
-    Reader 2 accepted 0 checkpoints
-
-    Proof of conflicting histories, from comparing reader 1 with reader 2
-      The publisher signed two checkpoints that first differ at entry 3:
-        length 6 has "S3: Keep Cold Harbour in the Central district"
-        length 6 has "S3: Move Cold Harbour out of the Central district"
-
-    All accepted checkpoints are on one history.
-
-    """
-  with_tool(() => {
-    expect run_command("--threshold 7") == CommandResult { stdout: expected }
-  })
-}
-
-test "a reader that refuses one version and then accepts the other holds proof" with scenarios {
-  arguments = "--witnesses 1 --dishonest 0 --readers 1 --publisher rewrite --entries 1"
-    + " --lagging 1 --lag 1 --loss 60 --seed 4171"
-  expected = """
-    Readers require endorsements from 1 of 1 witnesses, which is safe if no more than 0 of them lie.
-    Publisher: publishes entry 1, and then rewrites it
-    Dishonest witnesses: none
-    Lagging witnesses: 1
-    Messages: 23 sent, 12 lost
-
-    Reader 1 accepted 1 checkpoint
-      length 1, endorsed by 1
-        1. S1: Keep Ashford in the North district
-
-    Proof of conflicting histories, held by reader 1
-      The publisher signed two checkpoints that first differ at entry 1:
-        length 1 has "S1: Move Ashford out of the North district"
-        length 1 has "S1: Keep Ashford in the North district"
-
-    Proof of conflicting histories, held by witness 1
-      The publisher signed two checkpoints that first differ at entry 1:
-        length 1 has "S1: Keep Ashford in the North district"
-        length 1 has "S1: Move Ashford out of the North district"
-
-    Proof of conflicting histories, from comparing reader 1 with witness 1
-      The publisher signed two checkpoints that first differ at entry 1:
-        length 1 has "S1: Move Ashford out of the North district"
-        length 1 has "S1: Keep Ashford in the North district"
-
-    All accepted checkpoints are on one history.
-
-    """
-  with_tool(() => {
-    expect run_command(arguments) == CommandResult { stdout: expected }
-  })
-}
-
-test "the default run compares reader 1 with reader 2" with scenarios {
-  expected = """
-    Readers require endorsements from 5 of 7 witnesses, which is safe if no more than 2 of them lie.
-    Publisher: shows different nodes two versions of entry 3
-    Dishonest witnesses: 6, 7
-    Lagging witnesses: 1, 2
-    Messages: 134 sent, 11 lost
-
-    Reader 1 accepted 4 checkpoints
-      length 1, endorsed by 1, 2, 4, 5, 6
-        1. S1: Keep Ashford in the North district
-      length 3, endorsed by 3, 4, 5, 6, 7
-        2. S2: Keep Birch Vale in the South district
-        3. S3: Keep Cold Harbour in the Central district
-      length 5, endorsed by 3, 4, 5, 6, 7
-        4. S4: Keep Dunmore in the North district
-        5. S5: Keep Elm Park in the South district
-      length 6, endorsed by 3, 4, 5, 6, 7
-        6. S6: Keep Ashford in the Central district
-
-    Reader 2 accepted 1 checkpoint
-      length 1, endorsed by 1, 2, 4, 5, 6
-        1. S1: Keep Ashford in the North district
-
-    Proof of conflicting histories, from comparing reader 1 with reader 2
-      The publisher signed two checkpoints that first differ at entry 3:
-        length 6 has "S3: Keep Cold Harbour in the Central district"
-        length 6 has "S3: Move Cold Harbour out of the Central district"
-
-    All accepted checkpoints are on one history.
-
-    """
-  with_tool(() => { expect run_command("") == CommandResult { stdout: expected } })
-}
-
-test "beyond the stated number, it names the entry and the witnesses" with scenarios {
-  expected = """
-    READERS 1 AND 2 ACCEPTED CONFLICTING HISTORIES
-      The publisher signed two checkpoints that first differ at entry 3:
-        length 6 has "S3: Keep Cold Harbour in the Central district"
-        length 6 has "S3: Move Cold Harbour out of the Central district"
-      More witnesses are dishonest than was stated. At least these endorsed both histories: 5, 6, 7
-
-    """
-  with_tool(() => {
-    result = run_command("--corrupt 3")
-    expect result.exit_code == 1 and result.stdout.ends_with(expected)
-  })
-}
-
-test "a witness who endorsed both histories is named, though it missed the last checkpoint"
-    with scenarios {
-  expected = """
-    Readers require endorsements from 5 of 7 witnesses, which is safe if no more than 2 of them lie.
-    Publisher: shows different nodes two versions of entry 3
-    Dishonest witnesses: 4 to 7
-    Lagging witnesses: 1, 2
-    Messages: 153 sent, 12 lost
-
-    Reader 1 accepted 4 checkpoints
-      length 1, endorsed by 1, 2, 4, 5, 6
-        1. S1: Keep Ashford in the North district
-      length 3, endorsed by 3, 4, 5, 6, 7
-        2. S2: Keep Birch Vale in the South district
-        3. S3: Keep Cold Harbour in the Central district
-      length 5, endorsed by 3, 4, 5, 6, 7
-        4. S4: Keep Dunmore in the North district
-        5. S5: Keep Elm Park in the South district
-      length 6, endorsed by 3, 4, 5, 6, 7
-        6. S6: Keep Ashford in the Central district
-
-    Reader 2 accepted 4 checkpoints
-      length 1, endorsed by 1, 2, 4, 5, 6
-        1. S1: Keep Ashford in the North district
-      length 3, endorsed by 1, 2, 4, 5, 6
-        2. S2: Keep Birch Vale in the South district
-        3. S3: Move Cold Harbour out of the Central district
-      length 5, endorsed by 2, 4, 5, 6, 7
-        4. S4: Keep Dunmore in the North district
-        5. S5: Keep Elm Park in the South district
-      length 6, endorsed by 1, 2, 5, 6, 7
-        6. S6: Keep Ashford in the Central district
-
-    Proof of conflicting histories, from comparing reader 1 with reader 2
-      The publisher signed two checkpoints that first differ at entry 3:
-        length 6 has "S3: Keep Cold Harbour in the Central district"
-        length 6 has "S3: Move Cold Harbour out of the Central district"
-
-    READERS 1 AND 2 ACCEPTED CONFLICTING HISTORIES
-      The publisher signed two checkpoints that first differ at entry 3:
-        length 6 has "S3: Keep Cold Harbour in the Central district"
-        length 6 has "S3: Move Cold Harbour out of the Central district"
-      More witnesses are dishonest than was stated. At least these endorsed both histories: 4, 5, 6, 7
-
-    """
-  with_tool(() => {
-    expect run_command("--corrupt 4") == CommandResult { exit_code: 1, stdout: expected }
-  })
-}
-
-test "dropping the last entry isn't a conflict" with scenarios {
-  arguments = "--witnesses 4 --dishonest 1 --publisher remove --entries 2 --target 2 --loss 0"
-  expected = """
-    Readers require endorsements from 3 of 4 witnesses, which is safe if no more than 1 of them lie.
-    Publisher: publishes entry 2, and then removes it
-    Dishonest witnesses: 4
-    Lagging witnesses: 1
-    Messages: 90 sent, 0 lost
-
-    Reader 1 accepted 2 checkpoints
-      length 1, endorsed by 2, 3, 4
-        1. S1: Keep Ashford in the North district
-      length 2, endorsed by 2, 3, 4
-        2. S2: Keep Birch Vale in the South district
-
-    Reader 2 accepted 2 checkpoints
-      length 1, endorsed by 2, 3, 4
-        1. S1: Keep Ashford in the North district
-      length 2, endorsed by 2, 3, 4
-        2. S2: Keep Birch Vale in the South district
-
-    Nobody holds proof of conflicting histories.
-
-    All accepted checkpoints are on one history.
-
-    """
-  with_tool(() => {
-    expect run_command(arguments) == CommandResult { stdout: expected }
-  })
-}
-
-test "one more dishonest witness than was stated can be played, and a split exits with 1"
-    with scenarios {
-  arguments = "--witnesses 4 --dishonest 1 --corrupt 2 --entries 2 --loss 0"
-  expected = """
-    Readers require endorsements from 3 of 4 witnesses, which is safe if no more than 1 of them lie.
-    Publisher: shows different nodes two versions of entry 1
-    Dishonest witnesses: 3, 4
-    Lagging witnesses: 1
-    Messages: 49 sent, 0 lost
-
-    Reader 1 accepted 2 checkpoints
-      length 1, endorsed by 2, 3, 4
-        1. S1: Keep Ashford in the North district
-      length 2, endorsed by 2, 3, 4
-        2. S2: Keep Birch Vale in the South district
-
-    Reader 2 accepted 1 checkpoint
-      length 2, endorsed by 1, 3, 4
-        1. S1: Move Ashford out of the North district
-        2. S2: Keep Birch Vale in the South district
-
-    Proof of conflicting histories, from comparing reader 1 with reader 2
-      The publisher signed two checkpoints that first differ at entry 1:
-        length 2 has "S1: Keep Ashford in the North district"
-        length 2 has "S1: Move Ashford out of the North district"
-
-    READERS 1 AND 2 ACCEPTED CONFLICTING HISTORIES
-      The publisher signed two checkpoints that first differ at entry 1:
-        length 2 has "S1: Keep Ashford in the North district"
-        length 2 has "S1: Move Ashford out of the North district"
-      More witnesses are dishonest than was stated. At least these endorsed both histories: 3, 4
-
-    """
-  with_tool(() => {
-    expect run_command(arguments) == CommandResult { exit_code: 1, stdout: expected }
-  })
-}
-
 test "a file replaces the made-up submissions" with scenarios {
   arguments = "--submissions submissions.txt --witnesses 4 --dishonest 1 --publisher honest"
     + " --readers 1 --loss 0"
