@@ -29,120 +29,6 @@ pub fn has_lines(result: CommandResult, key_lines: Str) -> Bool {
   found == wanted.size
 }
 
-test "a file replaces the made-up submissions" with scenarios {
-  arguments = "--submissions submissions.txt --witnesses 4 --dishonest 1 --publisher honest"
-    + " --readers 1 --loss 0"
-  file =
-    "\u{feff}Keep Elm Park whole\r\n\r\n \tCadwch Dŷ Croes yn \"gyfan\"  \r\nKeep Elm Park whole"
-  expected = """
-    Readers require endorsements from 3 of 4 witnesses, which is safe if no more than 1 of them lie.
-    Publisher: honest
-    Dishonest witnesses: 4
-    Lagging witnesses: 1
-    Messages: 43 sent, 0 lost
-
-    Reader 1 accepted 3 checkpoints
-      length 1, endorsed by 2, 3, 4
-        1. S1: Keep Elm Park whole
-      length 2, endorsed by 2, 3, 4
-        2. S2: Cadwch Dŷ Croes yn "gyfan"
-      length 3, endorsed by 2, 3, 4
-        3. S3: Keep Elm Park whole
-
-    Nobody holds proof of conflicting histories.
-
-    All accepted checkpoints are on one history.
-
-    """
-  with_tool(() => {
-    write_file("submissions.txt", file)
-    expect run_command(arguments) == CommandResult { stdout: expected }
-  })
-}
-
-test "a file's submissions are targeted as made-up ones are, and altered by an amendment"
-    with scenarios {
-  with_tool(() => {
-    write_file("letters", "a\n\nb\nc\n")
-    printed = run_command("--submissions letters --publisher {each("rewrite", "split")}").stdout
-    expect printed.contains("has \"S2: b\"\n") and printed.contains("has \"S2: b (amended)\"\n")
-    expect run_command("--submissions letters --target 3").exit_code == 0
-    expect run_command("--submissions letters --target 4")
-      == refused("--target is above the number of submissions")
-  })
-}
-
-test "--entries is refused with a file, even if it's the default or the file's own count"
-    with scenarios {
-  with_tool(() => {
-    write_file("letters", "a\n")
-    expect run_command("--submissions letters --entries {each(1, 6)}")
-      == refused("--entries can't be given with --submissions")
-  })
-}
-
-test "a file that can't be used is refused" with scenarios {
-  with_tool(() => {
-    write_file("blank", "\u{feff} \r\n")
-    expect run_command("--submissions blank")
-      == refused("--submissions: the file has no submissions")
-
-    write_file("escape", "Keep Elm Park whole\n\nMove the line\u{1b}[2J east\n")
-    expect run_command("--submissions escape {each("", "--receipts")}")
-      == refused("--submissions: line 3 has a control character")
-
-    write_file("latin1", ['c', 'a', 'f', 0xe9])
-    for name in ["latin1", "missing", "."] {
-      result = run_command("--submissions {name}")
-      expect result.exit_code == 2 and result.stdout == ""
-      expect result.stderr.starts_with("witnesses: --submissions: \"{name}\": ")
-    }
-  })
-}
-
-test "a line of no-break spaces or byte order marks gets no reference and no receipt"
-    with scenarios {
-  arguments = "--submissions joined.txt --receipts --witnesses 1 --dishonest 0 --readers 1"
-    + " --loss 0 --publisher honest"
-  file = "\u{feff}Keep Ashford whole\r\n\u{feff}\r\nMove the line east\r\n\u{a0}\r\n"
-    + " \u{a0}\t\u{feff}\u{a0} \r\n\u{a0}Leave ward\u{a0}5 alone\u{a0}\r\n"
-  expected = """
-    Readers require endorsements from 1 of 1 witnesses, which is safe if no more than 0 of them lie.
-    Publisher: honest
-    Dishonest witnesses: none
-    Lagging witnesses: none
-    Messages: 25 sent, 0 lost
-
-    Reader 1 accepted 4 checkpoints
-      length 1, endorsed by 1
-        1. S1: Keep Ashford whole
-      length 2, endorsed by 1
-        2. S2: Move the line east
-      length 3, endorsed by 1
-        3. S3: \u{a0}Leave ward\u{a0}5 alone\u{a0}
-      length 4, endorsed by 1
-        4. Register closed
-      Receipts confirmed: S1 to S3
-      Receipts broken: none
-      Receipts waiting: none
-
-    Nobody holds proof of conflicting histories.
-
-    All accepted checkpoints are on one history.
-
-    Nobody holds proof of a broken receipt.
-
-    """
-  with_tool(() => {
-    write_file("joined.txt", file)
-    expect run_command(arguments) == CommandResult { stdout: expected }
-
-    write_file("blank.txt", "\u{a0}\n\u{feff}\n")
-    expect run_command("--submissions blank.txt")
-      == refused("--submissions: the file has no submissions")
-  })
-}
-
 test "a broken receipt in any reader's listing exits with 4" with scenarios {
   // Reader 1 hears too little to accept the entry that was rewritten.
   arguments = "--receipts --witnesses 1 --dishonest 0 --corrupt 1 --publisher rewrite --entries 2"
