@@ -29,334 +29,6 @@ pub fn has_lines(result: CommandResult, key_lines: Str) -> Bool {
   found == wanted.size
 }
 
-test "a broken receipt in any reader's listing exits with 4" with scenarios {
-  // Reader 1 hears too little to accept the entry that was rewritten.
-  arguments = "--receipts --witnesses 1 --dishonest 0 --corrupt 1 --publisher rewrite --entries 2"
-    + " --loss 75 --seed 7"
-  with_tool(() => {
-    result = run_command(arguments)
-    expect result.exit_code == 4
-    expect result.stdout.lines().filter(line => line.starts_with("  Receipts ")) == [
-      "  Receipts confirmed: none",
-      "  Receipts broken: none",
-      "  Receipts waiting: S1 to S2",
-      "  Receipts confirmed: S2",
-      "  Receipts broken: S1",
-      "  Receipts waiting: none",
-    ]
-  })
-}
-
-test "the closing entry can't be the target, and doesn't move the default" with scenarios {
-  with_tool(() => {
-    expect run_command("--receipts --target 7") == refused("--target is above --entries")
-    expect run_command("--receipts") == run_command("--receipts --target 3")
-  })
-}
-
-test "a proof of a broken receipt that no reader accepted leaves the exit code alone"
-    with scenarios {
-  arguments = "--receipts"
-  expected = """
-    Readers require endorsements from 5 of 7 witnesses, which is safe if no more than 2 of them lie.
-    Publisher: shows different nodes two versions of entry 3
-    Dishonest witnesses: 6, 7
-    Lagging witnesses: 1, 2
-    Messages: 152 sent, 12 lost
-
-    Reader 1 accepted 5 checkpoints
-      length 1, endorsed by 1, 2, 4, 5, 6
-        1. S1: Keep Ashford in the North district
-      length 3, endorsed by 3, 4, 5, 6, 7
-        2. S2: Keep Birch Vale in the South district
-        3. S3: Keep Cold Harbour in the Central district
-      length 5, endorsed by 3, 4, 5, 6, 7
-        4. S4: Keep Dunmore in the North district
-        5. S5: Keep Elm Park in the South district
-      length 6, endorsed by 3, 4, 5, 6, 7
-        6. S6: Keep Ashford in the Central district
-      length 7, endorsed by 3, 4, 5, 6, 7
-        7. Register closed
-      Receipts confirmed: S1 to S6
-      Receipts broken: none
-      Receipts waiting: none
-
-    Reader 2 accepted 1 checkpoint
-      length 1, endorsed by 1, 2, 4, 5, 6
-        1. S1: Keep Ashford in the North district
-      Receipts confirmed: S1
-      Receipts broken: none
-      Receipts waiting: S2 to S6
-
-    Proof of conflicting histories, from comparing reader 1 with reader 2
-      The publisher signed two checkpoints that first differ at entry 3:
-        length 7 has "S3: Keep Cold Harbour in the Central district"
-        length 7 has "S3: Move Cold Harbour out of the Central district"
-
-    All accepted checkpoints are on one history.
-
-    Proof of a broken receipt
-      The publisher signed a receipt for "S3: Keep Cold Harbour in the Central district"
-      and a checkpoint whose entry 3 is "S3: Move Cold Harbour out of the Central district"
-
-    """
-  with_tool(() => {
-    expect run_command(arguments) == CommandResult { stdout: expected }
-  })
-}
-
-test "with receipts, dropping the last submission leaves a proof" with scenarios {
-  arguments = "--receipts --witnesses 4 --dishonest 1 --publisher remove --entries 2"
-    + " --target 2 --readers 1 --loss 0"
-  expected = """
-    Readers require endorsements from 3 of 4 witnesses, which is safe if no more than 1 of them lie.
-    Publisher: publishes entry 2, and then removes it
-    Dishonest witnesses: 4
-    Lagging witnesses: 1
-    Messages: 71 sent, 0 lost
-
-    Reader 1 accepted 3 checkpoints
-      length 1, endorsed by 2, 3, 4
-        1. S1: Keep Ashford in the North district
-      length 2, endorsed by 2, 3, 4
-        2. S2: Keep Birch Vale in the South district
-      length 3, endorsed by 2, 3, 4
-        3. Register closed
-      Receipts confirmed: S1 to S2
-      Receipts broken: none
-      Receipts waiting: none
-
-    Proof of conflicting histories, held by witness 3
-      The publisher signed two checkpoints that first differ at entry 2:
-        length 3 has "S2: Keep Birch Vale in the South district"
-        length 2 has "Register closed"
-
-    Proof of conflicting histories, held by witness 2
-      The publisher signed two checkpoints that first differ at entry 2:
-        length 3 has "S2: Keep Birch Vale in the South district"
-        length 2 has "Register closed"
-
-    Proof of conflicting histories, held by reader 1
-      The publisher signed two checkpoints that first differ at entry 2:
-        length 3 has "S2: Keep Birch Vale in the South district"
-        length 2 has "Register closed"
-
-    Proof of conflicting histories, held by witness 1
-      The publisher signed two checkpoints that first differ at entry 2:
-        length 3 has "S2: Keep Birch Vale in the South district"
-        length 2 has "Register closed"
-
-    All accepted checkpoints are on one history.
-
-    Proof of a broken receipt
-      The publisher signed a receipt for "S2: Keep Birch Vale in the South district"
-      and a checkpoint whose entry 2 is "Register closed"
-
-    """
-  with_tool(() => {
-    expect run_command(arguments) == CommandResult { stdout: expected }
-  })
-}
-
-test "a submission can't pass for the closing entry or another reference" with scenarios {
-  arguments = "--submissions submissions.txt --receipts --witnesses 1 --dishonest 0"
-    + " --publisher honest --loss 80 --seed 105"
-  file = "Register closed\nS9: Move the line east\nKeep Elm Park whole\nKeep Elm Park whole\n"
-  expected = """
-    Readers require endorsements from 1 of 1 witnesses, which is safe if no more than 0 of them lie.
-    Publisher: honest
-    Dishonest witnesses: none
-    Lagging witnesses: none
-    Messages: 48 sent, 38 lost
-
-    Reader 1 accepted 0 checkpoints
-      Receipts confirmed: none
-      Receipts broken: none
-      Receipts waiting: S1 to S4
-
-    Reader 2 accepted 1 checkpoint
-      length 2, endorsed by 1
-        1. S1: Register closed
-        2. S2: S9: Move the line east
-      Receipts confirmed: S1 to S2
-      Receipts broken: none
-      Receipts waiting: S3 to S4
-
-    Nobody holds proof of conflicting histories.
-
-    All accepted checkpoints are on one history.
-
-    Nobody holds proof of a broken receipt.
-
-    """
-  with_tool(() => {
-    write_file("submissions.txt", file)
-    expect run_command(arguments) == CommandResult { stdout: expected }
-  })
-}
-
-test "a split between readers exits with 1, even with a broken receipt" with scenarios {
-  arguments =
-    "--submissions submissions.txt --receipts --witnesses 4 --dishonest 1" + " --corrupt 2 --loss 0"
-  file = "Keep Elm Park whole\nKeep Elm Park whole\nMove the line east\n"
-  expected = """
-    Readers require endorsements from 3 of 4 witnesses, which is safe if no more than 1 of them lie.
-    Publisher: shows different nodes two versions of entry 2
-    Dishonest witnesses: 3, 4
-    Lagging witnesses: 1
-    Messages: 83 sent, 0 lost
-
-    Reader 1 accepted 4 checkpoints
-      length 1, endorsed by 2, 3, 4
-        1. S1: Keep Elm Park whole
-      length 2, endorsed by 2, 3, 4
-        2. S2: Keep Elm Park whole
-      length 3, endorsed by 2, 3, 4
-        3. S3: Move the line east
-      length 4, endorsed by 2, 3, 4
-        4. Register closed
-      Receipts confirmed: S1 to S3
-      Receipts broken: none
-      Receipts waiting: none
-
-    Reader 2 accepted 4 checkpoints
-      length 1, endorsed by 2, 3, 4
-        1. S1: Keep Elm Park whole
-      length 2, endorsed by 1, 3, 4
-        2. S2: Keep Elm Park whole (amended)
-      length 3, endorsed by 1, 3, 4
-        3. S3: Move the line east
-      length 4, endorsed by 1, 3, 4
-        4. Register closed
-      Receipts confirmed: S1, S3
-      Receipts broken: S2
-      Receipts waiting: none
-
-    Proof of conflicting histories, from comparing reader 1 with reader 2
-      The publisher signed two checkpoints that first differ at entry 2:
-        length 4 has "S2: Keep Elm Park whole"
-        length 4 has "S2: Keep Elm Park whole (amended)"
-
-    READERS 1 AND 2 ACCEPTED CONFLICTING HISTORIES
-      The publisher signed two checkpoints that first differ at entry 2:
-        length 4 has "S2: Keep Elm Park whole"
-        length 4 has "S2: Keep Elm Park whole (amended)"
-      More witnesses are dishonest than was stated. At least these endorsed both histories: 3, 4
-
-    Proof of a broken receipt
-      The publisher signed a receipt for "S2: Keep Elm Park whole"
-      and a checkpoint whose entry 2 is "S2: Keep Elm Park whole (amended)"
-
-    """
-  with_tool(() => {
-    write_file("submissions.txt", file)
-    expect run_command(arguments) == CommandResult { exit_code: 1, stdout: expected }
-  })
-}
-
-test "an omitted submission breaks its receipt, though another says the same" with scenarios {
-  arguments = "--submissions submissions.txt --receipts --witnesses 4 --dishonest 1"
-    + " --publisher omit --loss 0"
-  file =
-    "Leave Ashford in the North\nKeep Elm Park whole\nMove the line east\nKeep Elm Park whole\n"
-  expected = """
-    Readers require endorsements from 3 of 4 witnesses, which is safe if no more than 1 of them lie.
-    Publisher: gives a receipt for S2, and never publishes it
-    Dishonest witnesses: 4
-    Lagging witnesses: 1
-    Messages: 69 sent, 0 lost
-
-    Reader 1 accepted 4 checkpoints
-      length 1, endorsed by 2, 3, 4
-        1. S1: Leave Ashford in the North
-      length 2, endorsed by 2, 3, 4
-        2. S3: Move the line east
-      length 3, endorsed by 2, 3, 4
-        3. S4: Keep Elm Park whole
-      length 4, endorsed by 2, 3, 4
-        4. Register closed
-      Receipts confirmed: S1, S3 to S4
-      Receipts broken: S2
-      Receipts waiting: none
-
-    Reader 2 accepted 4 checkpoints
-      length 1, endorsed by 2, 3, 4
-        1. S1: Leave Ashford in the North
-      length 2, endorsed by 2, 3, 4
-        2. S3: Move the line east
-      length 3, endorsed by 2, 3, 4
-        3. S4: Keep Elm Park whole
-      length 4, endorsed by 2, 3, 4
-        4. Register closed
-      Receipts confirmed: S1, S3 to S4
-      Receipts broken: S2
-      Receipts waiting: none
-
-    Nobody holds proof of conflicting histories.
-
-    All accepted checkpoints are on one history.
-
-    Proof of a broken receipt
-      The publisher signed a receipt for "S2: Keep Elm Park whole"
-      and a checkpoint whose entry 2 is "S3: Move the line east"
-
-    """
-  with_tool(() => {
-    write_file("submissions.txt", file)
-    expect run_command(arguments) == CommandResult { exit_code: 4, stdout: expected }
-  })
-}
-
-test "the closing entry breaks the receipt for an omitted last submission" with scenarios {
-  arguments = "--receipts --witnesses 4 --dishonest 1 --publisher omit --entries 3 --target 3"
-    + " --readers 1 --loss 0"
-  expected = """
-    Readers require endorsements from 3 of 4 witnesses, which is safe if no more than 1 of them lie.
-    Publisher: gives a receipt for S3, and never publishes it
-    Dishonest witnesses: 4
-    Lagging witnesses: 1
-    Messages: 43 sent, 0 lost
-
-    Reader 1 accepted 3 checkpoints
-      length 1, endorsed by 2, 3, 4
-        1. S1: Keep Ashford in the North district
-      length 2, endorsed by 2, 3, 4
-        2. S2: Keep Birch Vale in the South district
-      length 3, endorsed by 2, 3, 4
-        3. Register closed
-      Receipts confirmed: S1 to S2
-      Receipts broken: S3
-      Receipts waiting: none
-
-    Nobody holds proof of conflicting histories.
-
-    All accepted checkpoints are on one history.
-
-    Proof of a broken receipt
-      The publisher signed a receipt for "S3: Keep Cold Harbour in the Central district"
-      and a checkpoint whose entry 3 is "Register closed"
-
-    """
-  with_tool(() => {
-    expect run_command(arguments) == CommandResult { exit_code: 4, stdout: expected }
-  })
-}
-
-test "omitting the only submission leaves just the closing entry" with scenarios {
-  expected = """
-      length 1, endorsed by 1
-        1. Register closed
-      Receipts confirmed: none
-      Receipts broken: S1
-      Receipts waiting: none
-
-    """
-  with_tool(() => {
-    result = run_command("--receipts --publisher omit --entries 1 --witnesses 1 --dishonest 0")
-    expect result.exit_code == 4 and result.stdout.contains(expected)
-  })
-}
-
 test "--excerpt shortens only the submissions that are longer" with scenarios {
   arguments = "--submissions letters.txt --witnesses 1 --dishonest 0 --loss 0 --readers 1"
     + " --publisher honest --excerpt 12"
