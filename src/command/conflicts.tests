@@ -99,3 +99,20 @@ test "dropping the last entry isn't a conflict" with scenarios {
     expect result == saved_report("last_entry_dropped")
   })
 }
+
+test "a lagging witness that hears the rewrite first holds proof" with scenarios {
+  arguments = "--witnesses 2 --dishonest 0 --readers 1 --entries 3 --publisher rewrite"
+    + " --lagging 1 --lag 4 --loss 30 --seed 3274 --trace"
+  key_lines = """
+      round 4: witness 1 endorses altered length 3
+      round 4: witness 1 refuses length 1: it holds a longer one
+      round 4: witness 1 refuses length 2: entry 2 differs
+      round 7: reader 1 accepts altered length 3
+    Proof of conflicting histories, held by witness 1
+    """
+  with_tool(() => {
+    result = run_command(arguments)
+    expect has_lines(result, key_lines)
+    expect result == saved_report("rewrite_heard_first")
+  })
+}

@@ -83,3 +83,22 @@ test "a file that can't be used is refused" with scenarios {
     }
   })
 }
+
+test "a line that looks blank is skipped despite a stray carriage return" with scenarios {
+  arguments = "--submissions letters.txt --witnesses 1 --dishonest 0 --readers 1 --loss 0"
+    + " --publisher honest"
+  key_lines = """
+        1. S1: Keep Ashford whole
+        2. S2: \u{200b}
+        3. S3: Move the line east
+    """
+  with_tool(() => {
+    write_file(
+      "letters.txt",
+      "Keep Ashford whole\r\r\n\u{a0}\r\r\n\r\u{feff}\n\u{200b}\nMove the line east\n",
+    )
+    result = run_command(arguments)
+    expect has_lines(result, key_lines)
+    expect result == saved_report("stray_carriage_returns")
+  })
+}

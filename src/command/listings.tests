@@ -48,3 +48,17 @@ test "the trace shows refusals and losses, and doesn't change the run" with scen
     expect untraced == run_command("").stdout.lines()
   })
 }
+
+test "a split with nobody to deceive publishes the true register" with scenarios {
+  arguments = "--witnesses 2 --dishonest 0 --readers 1 --entries 2 --publisher split --loss 0"
+  key_lines = """
+    Publisher: honest, since a split would have nobody to deceive
+        1. S1: Keep Ashford in the North district
+    Nobody holds proof of conflicting histories.
+    """
+  with_tool(() => {
+    result = run_command(arguments)
+    expect has_lines(result, key_lines)
+    expect result == saved_report("nobody_to_deceive")
+  })
+}

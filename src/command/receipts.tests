@@ -140,3 +140,39 @@ test "a split between readers exits with 1, even with a broken receipt" with sce
     expect result == saved_report("split_with_broken_receipt", exit_code: 1)
   })
 }
+
+test "a rewrite that leaves no conflict still breaks a receipt" with scenarios {
+  arguments = "--submissions letters.txt --receipts --publisher rewrite --loss 50 --seed 215"
+  key_lines = """
+        2. S2: Keep Elm Park whole (amended)
+      Receipts broken: S2
+    Nobody holds proof of conflicting histories.
+    Proof of a broken receipt
+    """
+  with_tool(() => {
+    write_file(
+      "letters.txt",
+      "Leave Ashford in the North\nKeep Elm Park whole\nMove the line east\n",
+    )
+    result = run_command(arguments)
+    expect has_lines(result, key_lines)
+    expect result == saved_report("rewrite_without_conflict", exit_code: 4)
+  })
+}
+
+test "an omission goes unproved and exits with 0 if every message is lost" with scenarios {
+  arguments = "--submissions letters.txt --receipts --publisher omit --loss 100"
+  key_lines = """
+      Receipts waiting: S1 to S3
+    Nobody holds proof of a broken receipt.
+    """
+  with_tool(() => {
+    write_file(
+      "letters.txt",
+      "Leave Ashford in the North\nKeep Elm Park whole\nMove the line east\n",
+    )
+    result = run_command(arguments)
+    expect has_lines(result, key_lines)
+    expect result == saved_report("omitted_and_all_lost")
+  })
+}

@@ -47,3 +47,17 @@ test "a witness who endorsed both histories is named, though it missed the last 
     expect result == saved_report("liar_missed_the_last", exit_code: 1)
   })
 }
+
+test "the readers who are split needn't be those in the comparison" with scenarios {
+  arguments = "--witnesses 4 --dishonest 1 --corrupt 2 --readers 4 --entries 2 --publisher split"
+    + " --loss 60"
+  key_lines = """
+    Proof of conflicting histories, from comparing reader 2 with reader 3
+    READERS 3 AND 4 ACCEPTED CONFLICTING HISTORIES
+    """
+  with_tool(() => {
+    result = run_command(arguments)
+    expect has_lines(result, key_lines)
+    expect result == saved_report("later_readers_split", exit_code: 1)
+  })
+}
