@@ -1,8 +1,8 @@
-import ./helpers { letters_of, publish, spelled }
+import ./helpers { publish, spelled, spelling_of }
 import ./policy { Policy }
 
 test "a disagreement is found whenever some pair conflicts" (histories: List<List<Bool>>) {
-  texts = histories.map(bits => letters_of(bits))
+  texts = histories.map(bits => spelling_of(bits))
   all_agree = texts.all(a => texts.all(b => a.starts_with(b) or b.starts_with(a)))
   expect (find_disagreement(texts.map(text => spelled(text))) is none) == all_agree
 }

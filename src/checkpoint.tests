@@ -1,4 +1,4 @@
-import ./helpers { letters_of, spelled }
+import ./helpers { spelled, spelling_of }
 
 fn first_difference(a: Str, b: Str) -> Int? { find_conflict(spelled(a), spelled(b))?.index }
 
@@ -20,8 +20,8 @@ test "entries beyond a checkpoint's length are no part of it" {
 }
 
 test "objections match a comparison of texts" (held_bits: List<Bool>, offered_bits: List<Bool>) {
-  held = letters_of(held_bits)
-  offered = letters_of(offered_bits)
+  held = spelling_of(held_bits)
+  offered = spelling_of(offered_bits)
   objection = find_objection(spelled(held), spelled(offered))
   if offered.starts_with(held) {
     expect objection is none

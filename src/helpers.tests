@@ -6,23 +6,25 @@ import ./register { Register }
 import ./scenario { Conduct, Scenario }
 import ./signatures { Endorsement }
 
-// A checkpoint with an entry for each letter.
-pub fn spelled(letters: Str) -> Checkpoint {
-  listing(letters.char_list().map(letter => "{letter}"))
+// A spelling is a short way to write a history, with an entry for each character.
+pub fn spelled_entries(spelling: Str) -> List<Text> {
+  spelling.char_list().map(character => "{character}")
 }
+
+pub fn spelled(spelling: Str) -> Checkpoint { listing(spelled_entries(spelling)) }
 
 pub fn listing(entries: List<Text>) -> Checkpoint {
   Checkpoint.sign(Frozen.of(Register(entries)), entries.size)
 }
 
 // Generated histories have only two kinds of entry, so that they often share a beginning.
-pub fn letters_of(bits: [Bool]) -> Text {
+pub fn spelling_of(bits: [Bool]) -> Text {
   bits.map(bit => if bit { "a" } else { "b" }).join("")
 }
 
 // Offers a checkpoint to these witnesses, and shows a reader the endorsements that they give.
-pub fn publish(edit nodes: Nodes, letters: Str, witnesses: [Size], reader: Size) -> Verdict {
-  checkpoint = spelled(letters)
+pub fn publish(edit nodes: Nodes, spelling: Str, witnesses: [Size], reader: Size) -> Verdict {
+  checkpoint = spelled(spelling)
   var endorsements = List<Endorsement>()
   for witness in witnesses {
     if nodes.offer(witness, checkpoint) is :endorsed(endorsement) { endorsements.push(endorsement) }

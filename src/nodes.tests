@@ -15,7 +15,7 @@ test "one more dishonest witness than was stated can split them" {
   expect publish(edit nodes, "ax", [1, 2, 3], reader: 1) is :accepted
 }
 
-table History   | letters: Str {
+table History   | spelling: Str {
   start         | "a"
   original      | "ab"
   longer        | "abc"
@@ -35,10 +35,10 @@ test "readers agree whatever is sent to whom" (moves: List<Move>) {
     }
 
     reader = if move.to_second_reader { 1 } else { 0 }
-    letters = move.history.letters
-    if publish(edit nodes, letters, witnesses, reader) is :accepted {
-      expect accepted.all(other => other.starts_with(letters) or letters.starts_with(other))
-      accepted.push(letters)
+    spelling = move.history.spelling
+    if publish(edit nodes, spelling, witnesses, reader) is :accepted {
+      expect accepted.all(other => other.starts_with(spelling) or spelling.starts_with(other))
+      accepted.push(spelling)
     }
   }
 }

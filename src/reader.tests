@@ -3,23 +3,23 @@ import ./helpers { spelled }
 // A reader that requires three of four witnesses.
 type Scene { reader: Reader = Reader(), signatures: Signatures = Signatures() }
 
-fn Scene.endorse(edit self, letters: Str, witnesses: [Int]) -> List<Endorsement> {
+fn Scene.endorse(edit self, spelling: Str, witnesses: [Int]) -> List<Endorsement> {
   var endorsements = List<Endorsement>()
   for witness in witnesses {
-    endorsements.push(@signatures.sign(witness, spelled(letters)))
+    endorsements.push(@signatures.sign(witness, spelled(spelling)))
   }
 
   endorsements
 }
 
-fn Scene.show(edit self, letters: Str, endorsements: [Endorsement]) -> Verdict {
-  certificate = Certificate { checkpoint: spelled(letters), endorsements }
+fn Scene.show(edit self, spelling: Str, endorsements: [Endorsement]) -> Verdict {
+  certificate = Certificate { checkpoint: spelled(spelling), endorsements }
   @reader.consider(certificate, Policy(4, 1, 3), @signatures)
 }
 
-fn Scene.show_endorsed(edit self, letters: Str, witnesses: [Int]) -> Verdict {
-  endorsements = @endorse(letters, witnesses)
-  @show(letters, endorsements)
+fn Scene.show_endorsed(edit self, spelling: Str, witnesses: [Int]) -> Verdict {
+  endorsements = @endorse(spelling, witnesses)
+  @show(spelling, endorsements)
 }
 
 test "a reader accepts at the threshold, and not below it" {

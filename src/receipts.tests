@@ -5,7 +5,7 @@ fn receipts_for(count: Size) -> Receipts {
   Receipts(listing(List.filled_by(count, index => "S{index + 1}: a")))
 }
 
-// The first letter of each status, for three receipts.
+// The initial of each status, for three receipts.
 fn judged(entries: List<Text>) -> Text {
   receipts_for(3).judge(listing(entries)).map(status => "{status.name[..1]}").join("")
 }

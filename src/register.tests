@@ -1,21 +1,23 @@
-// There are only two kinds of entry, so that versions often share a beginning.
-fn entries_of(bits: [Bool]) -> List<Text> { bits.map(bit => "{bit}") }
+import ./helpers { spelled_entries, spelling_of }
 
 test "a difference is found in the same place, however the two versions were made" (
-  first: List<Bool>,
-  second: List<Bool>,
-  third: List<Bool>,
+  first_bits: List<Bool>,
+  second_bits: List<Bool>,
+  third_bits: List<Bool>,
 ) {
-  original = Register(entries_of(first))
-  unrelated = Register(entries_of(second))
-  revised = original.revised(entries_of(second))
+  first = spelled_entries(spelling_of(first_bits))
+  second = spelled_entries(spelling_of(second_bits))
+  third = spelled_entries(spelling_of(third_bits))
+  original = Register(first)
+  unrelated = Register(second)
+  revised = original.revised(second)
   versions = [
     original,
     unrelated,
     revised,
-    original.revised(entries_of(first + third)),
-    revised.revised(entries_of(third)),
-    unrelated.revised(entries_of(third)),
+    original.revised(first + third),
+    revised.revised(third),
+    unrelated.revised(third),
   ]
 
   for a in versions {

@@ -13,8 +13,8 @@ test "an endorsement verifies for its own witness and checkpoint, and no other" 
 test "an endorsement still verifies after its witness and others have signed more" {
   var signatures = Signatures()
   endorsement = signatures.sign(3, spelled("ab"))
-  for letters in ["ab", "abc", "ax"] {
-    for witness in [3, 0] { _ = signatures.sign(witness, spelled(letters)) }
+  for spelling in ["ab", "abc", "ax"] {
+    for witness in [3, 0] { _ = signatures.sign(witness, spelled(spelling)) }
 
     expect signatures.verify(endorsement, spelled("ab"))
     expect not signatures.verify(endorsement, spelled("abc"))

@@ -1,4 +1,4 @@
-import ./helpers { Draw, calm, letters_of, listing, publish, spelled }
+import ./helpers { Draw, calm, listing, publish, spelled, spelled_entries, spelling_of }
 import ./policy { Policy }
 import ./reader { Certificate }
 import ./report
@@ -222,8 +222,8 @@ test "the proofs are each node's first in the trace, in that order" (draw: Draw)
   model.expect_same(outcome.nodes, outcome.proofs)
 }
 
-fn Simulation.show_to(edit self, reader: Size, letters: Str, is_endorsed: Bool) {
-  checkpoint = spelled(letters)
+fn Simulation.show_to(edit self, reader: Size, spelling: Str, is_endorsed: Bool) {
+  checkpoint = spelled(spelling)
   var endorsements = List<Endorsement>()
   if is_endorsed and @nodes.offer(0, checkpoint) is :endorsed(it) { endorsements.push(it) }
   @deliver(:announcement(reader, Certificate { checkpoint, endorsements }))
@@ -243,10 +243,10 @@ test "readers remember and accept by separate rules, whatever they're shown" (
   var simulation = with_one_liar(), model = Model {}, accepted = List.filled(2, List<Text>())
   for step in steps {
     reader = if step.to_second_reader { 1 } else { 0 }
-    letters = letters_of(step.history)
-    simulation.show_to(reader, letters, step.is_endorsed)
+    spelling = spelling_of(step.history)
+    simulation.show_to(reader, spelling, step.is_endorsed)
 
-    shown = copy spelled(letters).entries()
+    shown = spelled_entries(spelling)
     model.see(:reader(reader), shown)
     model.expect_same(simulation.nodes, simulation.proofs)
 

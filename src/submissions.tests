@@ -48,7 +48,7 @@ table Piece        | text: Str  | is_blank: Bool {
   tab              | "\t"       | true
   no_break_space   | "\u{a0}"   | true
   byte_order_mark  | "\u{feff}" | true
-  letter           | "à"        | false  // Its last byte is the same as a no-break space's.
+  accented         | "à"        | false  // Its last byte is the same as a no-break space's.
   zero_width_space | "\u{200b}" | false
   narrow_space     | "\u{202f}" | false
 }

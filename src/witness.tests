@@ -2,9 +2,9 @@ import ./helpers { spelled }
 
 test "a witness endorses extensions, whether it sees one twice or misses some" {
   var witness = Witness()
-  for letters in ["a", "a", "ab", "abcde"] {
-    expect witness.consider(spelled(letters)) is none
-    expect witness.latest.is_same_as(spelled(letters))
+  for spelling in ["a", "a", "ab", "abcde"] {
+    expect witness.consider(spelled(spelling)) is none
+    expect witness.latest.is_same_as(spelled(spelling))
   }
 }
 
