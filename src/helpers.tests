@@ -1,10 +1,11 @@
 import ./checkpoint { Checkpoint }
-import ./nodes { Nodes }
+import ./nodes { Node, Nodes }
 import ./policy { Policy }
 import ./reader { Certificate, Verdict }
 import ./register { Register }
 import ./scenario { Conduct, Scenario }
 import ./signatures { Endorsement }
+import ./simulation { Event }
 
 // A spelling is a short way to write a history, with an entry for each character.
 pub fn spelled_entries(spelling: Str) -> List<Text> {
@@ -80,5 +81,37 @@ pub fn Draw.scenario(self) -> Scenario {
     conduct: @conduct,
     target,
     seed: @seed,
+  }
+}
+
+// A model of the register that the publisher sends: the altered one, or the one that it starts
+// with.
+pub fn register_sent(scenario: Scenario, is_altered: Bool) -> List<Text> {
+  submissions = scenario.submissions
+  var entries = List.filled_by(submissions.count(), index => submissions.entry(index))
+  if scenario.has_receipts { entries.push("Register closed") }
+
+  at = scenario.target - 1
+  if scenario.conduct is :omit or (is_altered and scenario.conduct is :remove) {
+    _ = entries.remove(at)
+  } else if is_altered {
+    entries[at] = submissions.falsified(at)
+  }
+
+  entries
+}
+
+// The entries of an event's checkpoint, going by the trace and the scenario alone.
+pub fn entries_sent(event: Event, scenario: Scenario) -> List<Text> {
+  register_sent(scenario, event.is_altered)[..event.length]
+}
+
+// The reader or honest witness that an event's checkpoint reached.
+pub fn reached_by(event: Event, scenario: Scenario) -> Node? {
+  honest = scenario.policy.witnesses - scenario.corrupt
+  match event.happening {
+    :judged(reader, _) => :reader(reader)
+    :answered(witness, _) if witness < honest => :witness(witness)
+    else => none
   }
 }

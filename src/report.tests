@@ -1,6 +1,6 @@
 import ./audit { find_split }
 import ./checkpoint { find_conflict }
-import ./helpers { Draw, Small, calm, publish, spelled }
+import ./helpers { Draw, Small, calm, entries_sent, publish, reached_by, spelled }
 import ./nodes { Nodes }
 import ./policy { Policy }
 import ./scenario { Conduct }
@@ -431,16 +431,6 @@ fn has_both_versions(events: [Event], target: Size) -> Bool {
     and events.any(event => not event.is_altered and event.length >= target)
 }
 
-// The reader or honest witness that an event's checkpoint reached.
-fn reached_by(event: Event, scenario: Scenario) -> Node? {
-  honest = scenario.policy.witnesses - scenario.corrupt
-  match event.happening {
-    :judged(reader, _) => :reader(reader)
-    :answered(witness, _) if witness < honest => :witness(witness)
-    else => none
-  }
-}
-
 test "a report has a proof exactly when both versions got through" (
   draw: Draw,
   extra_threshold: Small,
@@ -470,27 +460,10 @@ test "a report has a proof exactly when both versions got through" (
   }
 }
 
-// What the publisher sent, going by the trace and the scenario alone.
-fn entries_of(event: Event, scenario: Scenario) -> List<Text> {
-  submissions = scenario.submissions
-  var entries = List.filled_by(submissions.count(), index => submissions.entry(index))
-  entries.push("Register closed")
-  at = scenario.target - 1
-  if event.is_altered or scenario.conduct is :omit {
-    if scenario.conduct is :remove | :omit {
-      _ = entries.remove(at)
-    } else {
-      entries[at] = submissions.falsified(at)
-    }
-  }
-
-  entries[..event.length]
-}
-
 fn expected_last_part(events: [Event], scenario: Scenario) -> Text {
   for event in events {
     if reached_by(event, scenario) is none { continue }
-    entries = entries_of(event, scenario)
+    entries = entries_sent(event, scenario)
     for number in 1..=scenario.submissions.count() {
       if status_of(number, entries, scenario) is not :broken { continue }
       at = entries.find_where(entry => tells_against(entry, number, scenario))

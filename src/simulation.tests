@@ -1,4 +1,7 @@
-import ./helpers { Draw, calm, listing, publish, spelled, spelled_entries, spelling_of }
+import ./helpers {
+  Draw, calm, entries_sent, listing, publish, reached_by, register_sent, spelled, spelled_entries,
+  spelling_of,
+}
 import ./policy { Policy }
 import ./reader { Certificate }
 import ./report
@@ -98,15 +101,6 @@ test "the publisher keeps asking for ten rounds after its last entry" {
   }
 }
 
-// What the publisher sends until it tampers.
-fn original_register(scenario: Scenario) -> List<Text> {
-  closing: List<Text> = if scenario.has_receipts { ["Register closed"] } else { [] }
-  var entries =
-    List.filled_by(scenario.submissions.count(), index => scenario.submissions.entry(index))
-  if scenario.conduct is :omit { _ = entries.remove(scenario.target - 1) }
-  entries + closing
-}
-
 test "the trace has what each node really signed and accepted" (draw: Draw) {
   scenario = Scenario { ..draw.scenario(), is_traced: true }
   outcome = run(scenario)
@@ -119,7 +113,7 @@ test "the trace has what each node really signed and accepted" (draw: Draw) {
     }
   }
 
-  register = original_register(scenario)
+  register = register_sent(scenario, is_altered: false)
   expect signed == outcome.nodes.signatures.records.map(record => {
     entries = record.checkpoint.entries()
     (record.witness, record.checkpoint.length, entries != register[..entries.size])
@@ -198,25 +192,10 @@ fn Model.expect_same(self, nodes: Nodes, proofs: Map<Node, Conflict>) {
 
 test "the proofs are each node's first in the trace, in that order" (draw: Draw) {
   scenario = Scenario { ..draw.scenario(), is_traced: true }
-  original = original_register(scenario)
-  at = scenario.target - 1
-  changed: List<Text> = if scenario.conduct is :remove {
-    []
-  } else {
-    [scenario.submissions.falsified(at)]
-  }
-
-  altered = original[..at] + changed + original[at + 1..]
-
   outcome = run(scenario)
   var model = Model {}
   for event in outcome.events {
-    shown = if event.is_altered { altered[..event.length] } else { original[..event.length] }
-    match event.happening {
-      :answered(witness, _) if witness <= draw.honest => model.see(:witness(witness), shown)
-      :judged(reader, _) => model.see(:reader(reader), shown)
-      else => {}
-    }
+    if reached_by(event, scenario) is some(node) { model.see(node, entries_sent(event, scenario)) }
   }
 
   model.expect_same(outcome.nodes, outcome.proofs)
