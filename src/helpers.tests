@@ -52,10 +52,13 @@ pub fn calm() -> Scenario {
 
 pub type Small = Int where 0 <= it <= 8
 
-// Any small scenario that's within the stated number of dishonest witnesses.
+type SmallCount = Int where 1 <= it <= 9
+
+// Any small scenario.
 pub data Draw {
-  honest: Small,
+  honest: SmallCount,  // The witnesses, less the stated number of dishonest ones.
   dishonest: Small,
+  extra_corrupt: Small,  // Only `scenario_with_extra_liars` uses this.
   lagging: Small,
   lag: Small,
   loss: Small,
@@ -66,8 +69,9 @@ pub data Draw {
   seed: Int,
 }
 
+// Exactly the stated number of witnesses are dishonest.
 pub fn Draw.scenario(self) -> Scenario {
-  witnesses = @honest + 1 + @dishonest
+  witnesses = @honest + @dishonest
   target = @before_target + 1
   Scenario {
     policy: Policy(witnesses, @dishonest, none),
@@ -82,6 +86,11 @@ pub fn Draw.scenario(self) -> Scenario {
     target,
     seed: @seed,
   }
+}
+
+// Any number of the other witnesses may be dishonest too, so readers may be split.
+pub fn Draw.scenario_with_extra_liars(self) -> Scenario {
+  Scenario { ..@scenario(), corrupt: @dishonest + min(@extra_corrupt, @honest) }
 }
 
 // A model of the register that the publisher sends: the altered one, or the one that it starts

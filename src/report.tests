@@ -406,10 +406,9 @@ fn expect_true_report(outcome: Outcome, scenario: Scenario) {
   expect_true_result(paragraphs[paragraphs.size - 1], listings, outcome.nodes)
 }
 
-test "all that a report says is true of its run" (draw: Draw, extra_corrupt: Small) {
-  scenario = draw.scenario()
-  corrupt = min(scenario.corrupt + extra_corrupt, scenario.policy.witnesses)
-  expect_true_report(simulation.run(Scenario { ..scenario, corrupt }), scenario)
+test "all that a report says is true of its run" (draw: Draw) {
+  scenario = draw.scenario_with_extra_liars()
+  expect_true_report(simulation.run(scenario), scenario)
 }
 
 // Heavy loss leaves some readers behind, so the split isn't always between the first two.
@@ -434,16 +433,14 @@ fn has_both_versions(events: [Event], target: Size) -> Bool {
 test "a report has a proof exactly when both versions got through" (
   draw: Draw,
   extra_threshold: Small,
-  extra_corrupt: Small,
   extra_readers: Small,
 ) {
-  drawn = draw.scenario()
+  drawn = draw.scenario_with_extra_liars()
   witnesses = drawn.policy.witnesses
   threshold = min(drawn.policy.threshold + extra_threshold, witnesses)
   scenario = Scenario {
     ..drawn,
     policy: Policy(witnesses, drawn.policy.tolerated, threshold),
-    corrupt: min(drawn.corrupt + extra_corrupt, witnesses),
     readers: 1 + extra_readers,
     is_traced: true,
   }
@@ -479,13 +476,10 @@ fn expected_last_part(events: [Event], scenario: Scenario) -> Text {
 
 test "a report proves a broken receipt exactly when one got through" (
   draw: Draw,
-  extra_corrupt: Small,
   extra_readers: Small,
 ) {
-  drawn = draw.scenario()
   scenario = Scenario {
-    ..drawn,
-    corrupt: min(drawn.corrupt + extra_corrupt, drawn.policy.witnesses),
+    ..draw.scenario_with_extra_liars(),
     readers: 1 + extra_readers,
     has_receipts: true,
     is_traced: true,

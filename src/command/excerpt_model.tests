@@ -49,14 +49,13 @@ test "--excerpt changes nothing but how entries are printed" (
   draw: Draw,
   letter: List<Piece>,
   is_real: Bool,
-  extra_corrupt: Small,
   extra_length: Small,
 ) with scenarios {
-  scenario = draw.scenario()
+  scenario = draw.scenario_with_extra_liars()
   count = scenario.submissions.count()
   witnesses = scenario.policy.witnesses
   arguments = "--witnesses {witnesses} --dishonest {draw.dishonest} --lagging {scenario.lagging}"
-    + " --corrupt {min(scenario.corrupt + extra_corrupt, witnesses)} --lag {scenario.lag}"
+    + " --corrupt {scenario.corrupt} --lag {scenario.lag}"
     + " --loss {scenario.loss} --publisher {draw.conduct.name} --target {scenario.target}"
     + " --seed {draw.seed} --trace"
     + (if scenario.has_receipts { " --receipts" } else { "" })
