@@ -4,21 +4,23 @@
 #
 #     stet build && slow/every_publisher.sh tmp/main
 set -eu
+. "$(dirname "$0")/../test/helpers.sh"
 
-program=$1
-letters=$(mktemp)
-trap 'rm "$letters"' EXIT
-words=$(yes 'Please keep our parish in one district. ' | head -n 62 | tr -d '\n')
-seq 10000 | sed "s/.*/Letter &. $words/" > "$letters"
+program=$(realpath "$1")
+folder=$(mktemp -d)
+trap 'rm -r "$folder"' EXIT
+cd "$folder"
+write_whole_letters
 
-publishers=$("$program" --help | sed -n 's/.*--publisher.*(one of honest, \([^)]*\)).*/\1/p' | tr -d ,)
-[ -n "$publishers" ]
+expect_exit 0 "$program" --help
+publishers=$(sed -n 's/.*--publisher.*(one of honest, \([^)]*\)).*/\1/p' out | tr -d ,)
+[ -n "$publishers" ] || fail "--help lists no cheating publishers"
 
-# Prints the milliseconds that a run takes. It fails unless the run ends with 0 or 4.
+# The reports aren't read, and saving them would only blur the times.
+ln -sf /dev/null out
+
 time_run() {
-  start=$(date +%s%N)
-  "$program" --submissions "$letters" "$@" > /dev/null || [ $? = 4 ] || return 1
-  echo $((($(date +%s%N) - start) / 1000000))
+  milliseconds_for expect_exit '0 or 4' "$program" --submissions letters "$@"
 }
 
 too_slow=0

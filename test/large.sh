@@ -1,41 +1,37 @@
 #!/bin/sh
 # Runs the built program on a long register, and with many witnesses and readers.
 set -eu
+. "$(dirname "$0")/helpers.sh"
 
 # These take only seconds. The time limit leaves room for a slow machine.
-timeout 60 "$PROGRAM" --entries 10000 --publisher honest > out
-[ "$(grep -c '^  length 10000,' out)" = 2 ]
-grep -qx 'Nobody holds proof of conflicting histories.' out
+expect_exit 0 timeout 60 "$PROGRAM" --entries 10000 --publisher honest
+expect_lines 2 '  length 10000,.*'
+expect_line 'Nobody holds proof of conflicting histories.'
 
-timeout 60 "$PROGRAM" --entries 10000 > out
-grep -q 'first differ at entry 5000:' out
+expect_exit 0 timeout 60 "$PROGRAM" --entries 10000
+expect_text out 'first differ at entry 5000:'
 
 crowd='--witnesses 1000 --dishonest 333 --readers 50 --entries 40 --loss 0'
-"$PROGRAM" $crowd > out
-grep -qx 'All accepted checkpoints are on one history.' out
-grep -q 'first differ at entry 20:' out
+expect_exit 0 "$PROGRAM" $crowd
+expect_line 'All accepted checkpoints are on one history.'
+expect_text out 'first differ at entry 20:'
 
-code=0
-"$PROGRAM" $crowd --corrupt 334 > out || code=$?
-[ "$code" = 1 ]
-grep -qx 'READERS 1 AND 2 ACCEPTED CONFLICTING HISTORIES' out
+expect_exit 1 "$PROGRAM" $crowd --corrupt 334
+expect_line 'READERS 1 AND 2 ACCEPTED CONFLICTING HISTORIES'
 
-# So does a file of one-sentence submissions, with receipts.
+# A file of one-sentence submissions, with receipts, also takes only seconds.
 seq 10000 | sed 's/.*/Please keep parish & in one district with the villages that share its school./' \
-  > letters
-timeout 60 "$PROGRAM" --submissions letters --receipts --publisher honest > out
-[ "$(grep -cx '  Receipts confirmed: S1 to S10000' out)" = 2 ]
-grep -qx 'Nobody holds proof of a broken receipt.' out
+  > sentences
+with_receipts='--submissions sentences --receipts'
+expect_exit 0 timeout 60 "$PROGRAM" $with_receipts --publisher honest
+expect_lines 2 '  Receipts confirmed: S1 to S10000'
+expect_line 'Nobody holds proof of a broken receipt.'
 
-code=0
-timeout 60 "$PROGRAM" --submissions letters --receipts --publisher omit --target 9999 > out || code=$?
-[ "$code" = 4 ]
-[ "$(grep -cx '  Receipts confirmed: S1 to S9998, S10000' out)" = 2 ]
-grep -q '^  and a checkpoint whose entry 9999 is "S10000: ' out
+expect_exit 4 timeout 60 "$PROGRAM" $with_receipts --publisher omit --target 9999
+expect_lines 2 '  Receipts confirmed: S1 to S9998, S10000'
+expect_line '  and a checkpoint whose entry 9999 is "S10000: .*'
 
 # With excerpts, their lines are short.
-code=0
-timeout 60 "$PROGRAM" --submissions letters --receipts --publisher omit --excerpt 12 > out || code=$?
-[ "$code" = 4 ]
-[ "$(grep -c '^    [0-9]*\. S[0-9]*: Please keep \.\.\.$' out)" = 19998 ]
-grep -qx '  and a checkpoint whose entry 5000 is "S5001: Please keep \.\.\."' out
+expect_exit 4 timeout 60 "$PROGRAM" $with_receipts --publisher omit --excerpt 12
+expect_lines 19998 '    [0-9]*\. S[0-9]*: Please keep \.\.\.'
+expect_line '  and a checkpoint whose entry 5000 is "S5001: Please keep \.\.\."'
