@@ -5,7 +5,7 @@ import ./reader { Certificate, Verdict }
 import ./register { Register }
 import ./scenario { Conduct, Scenario }
 import ./signatures { Endorsement }
-import ./simulation { Event }
+import ./trace { Event }
 
 // A spelling is a short way to write a history, with an entry for each character.
 pub fn spelled_entries(spelling: Str) -> List<Text> {

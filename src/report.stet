@@ -7,7 +7,8 @@ import ./publisher { split_has_audience }
 import ./reader { Reader }
 import ./receipts { Breach, Status }
 import ./scenario { Scenario }
-import ./simulation { Comparison, Event, Outcome }
+import ./simulation { Comparison, Outcome }
+import ./trace { Event }
 
 pub fn describe_scenario(scenario: Scenario) -> Text {
   policy = scenario.policy

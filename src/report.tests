@@ -5,7 +5,7 @@ import ./nodes { Nodes }
 import ./policy { Policy }
 import ./scenario { Conduct }
 import ./signatures { Endorsement }
-import ./simulation { Happening }
+import ./trace { Happening }
 
 fn conflict_of(first: Str, second: Str) -> Conflict {
   find_conflict(spelled(first), spelled(second)) else panic("they don't conflict")

@@ -6,12 +6,13 @@ import ./checkpoint { Checkpoint, Conflict, agree, extends }
 import ./entry { closing_entry }
 import ./message { Message }
 import ./network { Network }
-import ./nodes { Answer, Node, Nodes, Reaction }
+import ./nodes { Node, Nodes, Reaction }
 import ./publisher { Publisher, are_for }
-import ./reader { Reader, Verdict }
+import ./reader { Reader }
 import ./receipts { Breach, Receipts, Status, is_broken }
 import ./scenario { Scenario }
 import ./submissions { Submissions }
+import ./trace { Event, Happening }
 
 const ticks_per_round = 10  // Enough for a request and its reply, unless the witness lags.
 
@@ -45,15 +46,6 @@ spec fn is_addressed_to(message: Message, node: Node) -> Bool {
 
 // A conflict between the evidence that two nodes hold at the end.
 pub data Comparison { first: Node, second: Node, conflict: Conflict }
-
-pub type Happening =
-  | lost_on_the_way(to: Node)
-  | reply_lost(witness: Int)
-  | answered(witness: Size, answer: Answer)
-  | judged(reader: Size, verdict: Verdict)
-
-// What became of a message about a checkpoint of this length.
-pub data Event { round: Int, length: Size, is_altered: Bool, happening: Happening }
 
 pub data ReceiptFindings {
   statuses: List<List<Status>>,  // A list for each reader, with an item for each receipt.
