@@ -1,45 +1,108 @@
 // Nodes compare what they hold, which shows up a publisher that told each a consistent story.
 import ./checkpoint { Checkpoint, Conflict, agree, extends, find_conflict }
-import ./nodes { Nodes, double_signers_are_dishonest }
+import ./nodes { Node, Nodes, double_signers_are_dishonest }
 import ./reader { Reader }
 
-// `first` and `second` are the indexes of those that hold the conflict's two checkpoints.
-pub data Disagreement { first: Size, second: Size, conflict: Conflict }
+// A holder is a node, or just a reader's index where only readers are compared.
+data Holding<Holder> { holder: Holder, checkpoint: Checkpoint }
 
-pub fn find_disagreement(held: [Checkpoint]) -> Disagreement? {
-  claim match result {
-    some(found) => found.first < found.second < held.size
-      and found.conflict.first == held[found.first]
-      and found.conflict.second == held[found.second]
-    none => every a in held {
-      every b in held { agree(a, b) }
-    }
+// `first` and `second` hold the conflict's two checkpoints.
+pub data Disagreement<Holder> { first: Holder, second: Holder, conflict: Conflict }
+
+spec fn all_agree<Holder>(holdings: [Holding<Holder>]) -> Bool {
+  every a in holdings {
+    every b in holdings { agree(a.checkpoint, b.checkpoint) }
   }
+}
 
-  // It's the first one: all that come before `second` agree.
-  claim if result is some(found) {
-    every a in held[..found.second] {
-      every b in held[..found.second] { agree(a, b) }
+fn find_disagreement<Holder: Copy + Equal>(holdings: [Holding<Holder>]) -> Disagreement<Holder>? {
+  claim if result is none { all_agree(holdings) }
+
+  // It's the first one: all that come before its second holder agree.
+  claim if result is some(Disagreement { first, second, conflict }) {
+    any later in 0..holdings.size {
+      holdings[later] == Holding { holder: second, checkpoint: conflict.second }
+        and holdings[..later].has(Holding { holder: first, checkpoint: conflict.first })
+        and all_agree(holdings[..later])
     }
   }
 
   // Whatever agrees with the longest so far also agrees with all of the others.
   var longest = 0
-  for index, checkpoint in held {
-    invariant every earlier in 0..index { extends(held[longest], held[earlier]) }
-
-    if find_conflict(held[longest], checkpoint) is some(conflict) {
-      return Disagreement { first: longest, second: index, conflict }
+  for index, holding in holdings {
+    invariant every earlier in 0..index {
+      extends(holdings[longest].checkpoint, holdings[earlier].checkpoint)
     }
 
-    if checkpoint.length > held[longest].length { longest = index }
+    Holding { holder, checkpoint } = holdings[longest]
+    if find_conflict(checkpoint, holding.checkpoint) is some(conflict) {
+      return Disagreement { first: holder, second: holding.holder, conflict }
+    }
+
+    if holding.checkpoint.length > checkpoint.length { longest = index }
   }
 
   none
 }
 
+// A node's evidence: the checkpoint that a reader remembers, or that an honest witness last
+// endorsed.
+pub spec fn held_by(nodes: Nodes, node: Node) -> Checkpoint? {
+  match node {
+    :reader(index) => if index < nodes.readers.size {
+      nodes.readers[index].remembered
+    } else {
+      none
+    }
+    :witness(index) => if nodes.witnesses.get(index) is some(:honest(it)) {
+      it.latest
+    } else {
+      none
+    }
+  }
+}
+
+// Dishonest witnesses take no part, since they'd keep back whatever told against the publisher.
+pub fn compare_nodes(nodes: Nodes) -> Disagreement<Node>? {
+  // The nodes that are named hold the two checkpoints.
+  claim if result is some(Disagreement { first, second, conflict }) {
+    held_by(nodes, first) == conflict.first and held_by(nodes, second) == conflict.second
+  }
+
+  // No conflict is missed.
+  claim if result is none {
+    every first: Node {
+      every second: Node {
+        if held_by(nodes, first) is some(a) and held_by(nodes, second) is some(b) { agree(a, b) }
+      }
+    }
+  }
+
+  var evidence = List.filled_by(nodes.readers.size, index => {
+    Holding { holder: Node.reader(index), checkpoint: nodes.readers[index].remembered }
+  })
+
+  for index, member in nodes.witnesses {
+    invariant every it in evidence { held_by(nodes, it.holder) == it.checkpoint }
+    invariant every reader in nodes.readers {
+      any it in evidence { it.checkpoint == reader.remembered }
+    }
+
+    invariant every earlier in 0..index {
+      if nodes.witnesses[earlier] is :honest(witness) {
+        any it in evidence { it.checkpoint == witness.latest }
+      }
+    }
+
+    :honest(witness) = member else continue
+    evidence.push(Holding { holder: :witness(index), checkpoint: witness.latest })
+  }
+
+  find_disagreement(evidence)
+}
+
 // Two readers accepted conflicting histories. `signed_both` has an item for each witness.
-pub data Split { readers: Disagreement, signed_both: List<Bool> }
+pub data Split { readers: Disagreement<Size>, signed_both: List<Bool> }
 
 // The witness is listed as endorsing two checkpoints that conflict, one accepted by each reader.
 spec fn is_listed_for_both(witness: Int, first: Reader, second: Reader) -> Bool {
@@ -102,7 +165,11 @@ pub fn find_split(nodes: Nodes) -> Split? {
     }
   }
 
-  found = try find_disagreement(nodes.readers.map(reader => reader.latest()))
+  accepted = List.filled_by(nodes.readers.size, reader => {
+    Holding { holder: Size(reader), checkpoint: nodes.readers[reader].latest() }
+  })
+
+  found = try find_disagreement(accepted)
   first = nodes.readers[found.first]
   second = nodes.readers[found.second]
   index = found.conflict.index

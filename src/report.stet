@@ -1,5 +1,5 @@
 // Puts a run into words. Witnesses, readers and entries are numbered from 1 here.
-import ./audit { Split }
+import ./audit { Disagreement, Split }
 import ./checkpoint { Conflict, Objection }
 import ./entry { ExcerptLength, excerpt, excerpt_pair }
 import ./nodes { Node }
@@ -7,7 +7,7 @@ import ./publisher { split_has_audience }
 import ./reader { Reader }
 import ./receipts { Breach, Status }
 import ./scenario { Scenario }
-import ./simulation { Comparison, Outcome }
+import ./simulation { Outcome }
 import ./trace { Event }
 
 pub fn describe_scenario(scenario: Scenario) -> Text {
@@ -98,7 +98,7 @@ fn describe_proofs(outcome: Outcome, excerpt_length: ExcerptLength?) -> Text {
     text.add(describe_conflict(conflict, excerpt_length))
   }
 
-  if outcome.comparison is some(Comparison { first, second, conflict }) {
+  if outcome.comparison is some(Disagreement { first, second, conflict }) {
     text.add("\nProof of conflicting histories, from comparing {name(first)} with {name(second)}\n")
     text.add(describe_conflict(conflict, excerpt_length))
   }

@@ -144,7 +144,7 @@ test "a report gives each checkpoint's own endorsers and entries, and each proof
       (Node.reader(3), conflict_of("abx", "abcd")),
       (Node.witness(1), conflict_of("abx", "ay")),
     ]),
-    comparison: Comparison {
+    comparison: Disagreement {
       first: :reader(1),
       second: :witness(2),
       conflict: conflict_of("abcd", "z"),

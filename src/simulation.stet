@@ -1,7 +1,7 @@
 // Carries messages between the publisher and the other nodes, round by round.
 part proofs/honesty, proofs/receipts
 
-import ./audit { Split, find_disagreement, find_split }
+import ./audit { Disagreement, Split, compare_nodes, find_split, held_by }
 import ./checkpoint { Checkpoint, Conflict, agree, extends }
 import ./entry { closing_entry }
 import ./message { Message }
@@ -19,23 +19,6 @@ const ticks_per_round = 10  // Enough for a request and its reply, unless the wi
 // The publisher keeps trying for this many rounds after its last entry.
 const closing_rounds = 10
 
-// A node's evidence: the checkpoint that a reader remembers, or that an honest witness last
-// endorsed.
-spec fn held_by(nodes: Nodes, node: Node) -> Checkpoint? {
-  match node {
-    :reader(index) => if index < nodes.readers.size {
-      nodes.readers[index].remembered
-    } else {
-      none
-    }
-    :witness(index) => if nodes.witnesses.get(index) is some(:honest(it)) {
-      it.latest
-    } else {
-      none
-    }
-  }
-}
-
 spec fn is_addressed_to(message: Message, node: Node) -> Bool {
   match message {
     :request(index, _) => node == :witness(index)
@@ -44,9 +27,6 @@ spec fn is_addressed_to(message: Message, node: Node) -> Bool {
   }
 }
 
-// A conflict between the evidence that two nodes hold at the end.
-pub data Comparison { first: Node, second: Node, conflict: Conflict }
-
 pub data ReceiptFindings {
   statuses: List<List<Status>>,  // A list for each reader, with an item for each receipt.
   breach: Breach?,               // The first that reached a reader or an honest witness.
@@ -54,8 +34,8 @@ pub data ReceiptFindings {
 
 pub data Outcome {
   nodes: Nodes,
-  proofs: Map<Node, Conflict>,  // The first conflict that each node was shown.
-  comparison: Comparison?,
+  proofs: Map<Node, Conflict>,      // The first conflict that each node was shown.
+  comparison: Disagreement<Node>?,  // Of the evidence that the nodes hold at the end.
   split: Split?,
   receipts: ReceiptFindings? = none,
   events: List<Event>,  // Empty unless the run is traced.
@@ -198,51 +178,6 @@ fn Simulation.judge_receipts(self) -> ReceiptFindings? {
 
   statuses = @nodes.readers.map(reader => receipts.judge(reader.latest()))
   ReceiptFindings { statuses, breach: @breach }
-}
-
-// Dishonest witnesses take no part, since they'd keep back whatever told against the publisher.
-fn compare_nodes(nodes: Nodes) -> Comparison? {
-  // The nodes that are named hold the two checkpoints.
-  claim if result is some(Comparison { first, second, conflict }) {
-    held_by(nodes, first) == conflict.first and held_by(nodes, second) == conflict.second
-  }
-
-  // No conflict is missed.
-  claim if result is none {
-    every first: Node {
-      every second: Node {
-        if held_by(nodes, first) is some(a) and held_by(nodes, second) is some(b) { agree(a, b) }
-      }
-    }
-  }
-
-  var holders = List<Node>(), held = List<Checkpoint>()
-  for index, reader in nodes.readers {
-    invariant every earlier in 0..index { held.has(nodes.readers[earlier].remembered) }
-
-    holders.push(:reader(index))
-    held.push(reader.remembered)
-  }
-
-  for index, member in nodes.witnesses {
-    invariant holders.size == held.size
-    invariant every at, holder in holders { held_by(nodes, holder) == held[at] }
-    invariant every reader in nodes.readers { held.has(reader.remembered) }
-    invariant every earlier in 0..index {
-      if nodes.witnesses[earlier] is :honest(it) { held.has(it.latest) }
-    }
-
-    :honest(witness) = member else continue
-    holders.push(:witness(index))
-    held.push(witness.latest)
-  }
-
-  found = try find_disagreement(held)
-  Comparison {
-    first: holders[found.first],
-    second: holders[found.second],
-    conflict: found.conflict,
-  }
 }
 
 fn Simulation.play_round(edit self, round: Int) {

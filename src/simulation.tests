@@ -248,20 +248,6 @@ test "a reader that has a proof keeps it, and goes on remembering its first hist
   expect conflict.first.is_same_as(spelled("ax")) and conflict.second.is_same_as(spelled("abc"))
 }
 
-test "the comparison takes in each reader and then each honest witness" {
-  var nodes = Nodes(Policy(4, 1, 3), corrupt: 1, readers: 2)
-  expect nodes.offer(3, spelled("x")) is :endorsed(_)
-  expect publish(edit nodes, "a", [0, 1, 2], reader: 0) is :accepted
-  expect nodes.offer(1, spelled("ab")) is :endorsed(_)
-  expect compare_nodes(nodes) is none
-
-  expect nodes.offer(2, spelled("ax")) is :endorsed(_)
-  expect compare_nodes(nodes) is some(Comparison { first: :witness(1), second: :witness(2), .. })
-
-  expect publish(edit nodes, "ax", [0, 2, 3], reader: 1) is :accepted
-  expect compare_nodes(nodes) is some(Comparison { first: :reader(1), second: :witness(1), .. })
-}
-
 test "dropping the last entry leaves no proof, but no reader goes back" (seed: Int) {
   outcome = run(Scenario { ..calm(), conduct: :remove, target: 6, seed })
   expect outcome.proofs.is_empty()

@@ -22,7 +22,7 @@ spec fn Simulation.is_untainted(self) -> Bool {
 proof fn the_end_accuses_nobody(
   scenario: Scenario,
   nodes: Nodes,
-  comparison: Comparison?,
+  comparison: Disagreement<Node>?,
   split: Split?,
 ) {
   require comparison == compare_nodes(nodes), split == find_split(nodes)
