@@ -1,17 +1,17 @@
 // Carries messages between the publisher and the other nodes, round by round.
-part proofs/honesty, proofs/receipts
+part proofs/honesty
 
 import ./audit { Disagreement, Split, compare_nodes, find_split, held_by }
 import ./checkpoint { Checkpoint, Conflict, agree, extends }
-import ./entry { closing_entry }
 import ./message { Message }
 import ./network { Network }
 import ./nodes { Node, Nodes, Reaction }
 import ./publisher { Publisher, are_for }
-import ./reader { Reader }
-import ./receipts { Breach, Receipts, Status, is_broken }
+import ./receipt_audit {
+  ReceiptFindings, accuses_justly, is_kept_fairly, judge_receipts, keep_first_breach, lists_truly,
+}
+import ./receipts { Breach, Receipts }
 import ./scenario { Scenario }
-import ./submissions { Submissions }
 import ./trace { Event, Happening }
 
 const ticks_per_round = 10  // Enough for a request and its reply, unless the witness lags.
@@ -25,11 +25,6 @@ spec fn is_addressed_to(message: Message, node: Node) -> Bool {
     :reply(_, _) => false
     :announcement(index, _) => node == :reader(index)
   }
-}
-
-pub data ReceiptFindings {
-  statuses: List<List<Status>>,  // A list for each reader, with an item for each receipt.
-  breach: Breach?,               // The first that reached a reader or an honest witness.
 }
 
 pub data Outcome {
@@ -62,14 +57,7 @@ type Simulation {
       or (held_by(@nodes, sighting.node) is some(held) and extends(held, sighting.checkpoint))
   }
 
-  // No broken receipt is overlooked, and the proof of one is made of what really got through.
-  claim if @publisher.receipts is some(receipts) {
-    if @breach is some(breach) {
-      receipts.entries().has(breach.receipt) and has_arrived(breach.checkpoint, @nodes)
-    } else {
-      every sighting in @nodes.sightings { receipts.are_unbroken_by(sighting.checkpoint) }
-    }
-  }
+  claim if @publisher.receipts is some(receipts) { is_kept_fairly(@breach, receipts, @nodes) }
 
 fn Simulation.new(scenario: Scenario) -> Simulation {
   claim result.scenario == scenario
@@ -139,8 +127,9 @@ pub fn run(scenario: Scenario) -> Outcome {
 
   comparison = compare_nodes(simulation.nodes)
   split = find_split(simulation.nodes)
+  receipts = judge_receipts(simulation.publisher, simulation.nodes, simulation.breach)
   proof the_end_accuses_nobody(scenario, simulation.nodes, comparison, split)
-  receipts = simulation.judge_receipts()
+  proof the_findings_accuse_nobody(simulation, receipts)
   Outcome {
     nodes: simulation.nodes,
     proofs: simulation.proofs,
@@ -151,33 +140,6 @@ pub fn run(scenario: Scenario) -> Outcome {
     sent: simulation.network.sent,
     lost: simulation.network.lost,
   }
-}
-
-fn Simulation.judge_receipts(self) -> ReceiptFindings? {
-  claim (result is not none) == @scenario.has_receipts
-  claim if result is some(findings) {
-    lists_truly(findings.statuses, @nodes.readers, @scenario.submissions)
-  }
-
-  claim if result is some(findings) {
-    accuses_justly(findings.breach, @nodes, @scenario.submissions)
-  }
-
-  claim if @scenario.conduct is :honest and result is some(findings) {
-    findings.breach is none and every statuses in findings.statuses { not statuses.has(:broken) }
-  }
-
-  receipts = try @publisher.receipts
-
-  // An honest publisher sends only true checkpoints, and those break nothing.
-  prove every checkpoint: Checkpoint {
-    if @scenario.is_true(checkpoint) { receipts.are_unbroken_by(checkpoint) }
-  } by {
-    the_truth_breaks_no_receipt(@scenario, receipts, checkpoint)
-  }
-
-  statuses = @nodes.readers.map(reader => receipts.judge(reader.latest()))
-  ReceiptFindings { statuses, breach: @breach }
 }
 
 fn Simulation.play_round(edit self, round: Int) {
@@ -251,11 +213,6 @@ fn Simulation.deliver(edit self, message: Message) {
 
 fn keep_first_proof(edit proofs: Map<Node, Conflict>, node: Node, conflict: Conflict) {
   if not proofs.has(node) { proofs[node] = conflict }
-}
-
-// This is done as each checkpoint arrives, since a node may keep nothing of one that it refuses.
-fn keep_first_breach(edit breach: Breach?, receipts: Receipts?, checkpoint: Checkpoint) {
-  if breach is none and receipts is some(given) { breach = given.find_breach(checkpoint) }
 }
 
 fn Simulation.record(edit self, checkpoint: Checkpoint, happening: Happening) {

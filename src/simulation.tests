@@ -4,6 +4,7 @@ import ./helpers {
 }
 import ./policy { Policy }
 import ./reader { Certificate }
+import ./receipts { Status }
 import ./report
 import ./scenario { Conduct }
 import ./signatures { Endorsement }

@@ -38,3 +38,21 @@ proof fn the_truth_breaks_no_receipt(
   require are_for(receipts, scenario.submissions)
   claim if scenario.is_true(checkpoint) { receipts.are_unbroken_by(checkpoint) }
 }
+
+// An honest publisher sends only true checkpoints, and those break nothing.
+proof fn the_findings_accuse_nobody(simulation: Simulation, found: ReceiptFindings?) {
+  require found == judge_receipts(simulation.publisher, simulation.nodes, simulation.breach)
+
+  spec scenario = simulation.scenario
+  claim if scenario.conduct is :honest and found is some(findings) {
+    findings.breach is none and every statuses in findings.statuses { not statuses.has(:broken) }
+  }
+
+  if simulation.publisher.receipts is some(receipts) {
+    prove every checkpoint: Checkpoint {
+      if scenario.is_true(checkpoint) { receipts.are_unbroken_by(checkpoint) }
+    } by {
+      the_truth_breaks_no_receipt(scenario, receipts, checkpoint)
+    }
+  }
+}
