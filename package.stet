@@ -5,8 +5,8 @@ limits src/main.stet
   may read $--submissions
 
   // No witness or reader can sign as the publisher, and only a witness's own answer signs for it.
-  only src/history may use src/checkpoint.Checkpoint.sign
-  only src/publisher may use src/history.stet
+  only src/publication may use src/checkpoint.Checkpoint.sign
+  only src/publisher may use src/publication.stet
   only src/simulation may use src/publisher.Publisher.new
   only src/publisher may use src/receipts.Receipts.new
   only src/nodes may use src/signatures.Signatures.sign

@@ -4,7 +4,7 @@ import ./register { Register }
 // The register up to a given length, as the publisher signed it. Checkpoints share their register,
 // so copying one is cheap. `==` would look beyond the length, so compare them with `is_same_as`.
 pub type Checkpoint { register: Frozen<Register>, pub readonly length: Size }
-  where length <= register.entries.size
+  where length <= register.entries().size
 
 // What every node holds before it has heard from the publisher.
 pub fn Checkpoint.empty() -> Checkpoint {
@@ -14,13 +14,13 @@ pub fn Checkpoint.empty() -> Checkpoint {
 }
 
 pub fn Checkpoint.sign(take register: Frozen<Register>, length: Size) -> Checkpoint {
-  require length <= register.entries.size
-  claim result.entries() == (old register).entries.value[..length]
+  require length <= register.entries().size
+  claim result.entries() == (old register).entries()[..length]
 
   Checkpoint { register, length }
 }
 
-pub fn Checkpoint.entries(self) -> [Text] { @register.entries.value[..@length] }
+pub fn Checkpoint.entries(self) -> [Text] { @register.entries()[..@length] }
 
 pub fn Checkpoint.is_same_as(self, other: Checkpoint) -> Bool {
   claim result == (@entries() == other.entries())

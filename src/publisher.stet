@@ -2,8 +2,8 @@
 // passes their endorsements on to the readers. A dishonest one keeps an altered register as well.
 // No guarantee to a reader depends on this module.
 import ./checkpoint { Checkpoint }
-import ./history { History }
 import ./message { Message }
+import ./publication { Publication }
 import ./reader { Certificate }
 import ./receipts { Receipts }
 import ./register { Register }
@@ -19,21 +19,17 @@ type Version = original | altered
 pub type Publisher {
   pub readonly scenario: Scenario,
   pub readonly receipts: Receipts?,
-  original: History,
-  altered: History,
+  original: Publication,
+  altered: Publication,
   round: Size = 0,
   last_heard: Map<Int, Endorsement> = Map(),  // By witness.
 }
   claim if @scenario.conduct is not :omit {
-    @original.register.entries.size == @scenario.true_length()
-      and every index, entry in @original.register.entries.value {
-        entry == @scenario.true_entry(index)
-      }
+    @original.entries().size == @scenario.true_length()
+      and every index, entry in @original.entries() { entry == @scenario.true_entry(index) }
   }
 
-  claim if @scenario.conduct is :honest {
-    @altered.register.entries.value == @original.register.entries.value
-  }
+  claim if @scenario.conduct is :honest { @altered.entries() == @original.entries() }
   claim (@receipts is not none) == @scenario.has_receipts
   claim if @receipts is some(receipts) { are_for(receipts, @scenario.submissions) }
 
@@ -52,14 +48,14 @@ pub fn Publisher.new(scenario: Scenario) -> Publisher {
 
   submissions = scenario.submissions
   entries = List.filled_by(scenario.true_length(), index => scenario.true_entry(index))
-  truth = History(Register(entries))
+  truth = Register(entries)
   receipts: Receipts? = if scenario.has_receipts {
-    Receipts(truth.checkpoint(submissions.count()))
+    Receipts(Publication(truth).checkpoint(submissions.count()))
   } else {
     none
   }
 
-  var altered = copy truth.register.entries.value
+  var altered = copy truth.entries()
   index = scenario.target - 1
   match scenario.conduct {
     :honest => {}
@@ -67,10 +63,10 @@ pub fn Publisher.new(scenario: Scenario) -> Publisher {
     :remove | :omit => { _ = altered.remove(index) }
   }
 
-  revised = History(truth.register.revised(altered))
+  revised = Publication(truth.revised(altered))
 
   // To omit is to publish the shorter register from the start, so it's the only version.
-  original = if scenario.conduct is :omit { revised } else { truth }
+  original = if scenario.conduct is :omit { revised } else { Publication(truth) }
   Publisher { scenario, receipts, original, altered: revised }
 }
 
@@ -98,8 +94,8 @@ pub fn Publisher.receive(
   @last_heard[endorsement.witness] = endorsement
   version: Version = if @is_altered(checkpoint) { :altered } else { :original }
   threshold = @scenario.policy.threshold
-  edit history = if version is :original { @original } else { @altered }
-  if history.collect(checkpoint.length, endorsement, threshold) {
+  edit publication = if version is :original { @original } else { @altered }
+  if publication.collect(checkpoint.length, endorsement, threshold) {
     @announcements(version)
   } else {
     []
@@ -107,14 +103,14 @@ pub fn Publisher.receive(
 }
 
 // How many entries it will have published in the end.
-pub fn Publisher.length(self) -> Size { @original.register.entries.size }
+pub fn Publisher.length(self) -> Size { @original.entries().size }
 
 // This is for a checkpoint that it has sent. Until it tampers, there's no need to compare entries.
 pub fn Publisher.is_altered(self, checkpoint: Checkpoint) -> Bool {
   @has_tampered() and not @original.has(checkpoint)
 }
 
-fn Publisher.history(self, version: Version) -> read History {
+fn Publisher.publication(self, version: Version) -> read Publication {
   match version {
     :original => @original
     :altered => @altered
@@ -125,7 +121,7 @@ fn Publisher.current(self, version: Version) -> Checkpoint {
   claim if @scenario.conduct is :honest { @scenario.is_true(result) }
 
   removed = if version is :altered and @scenario.conduct is :remove { 1 } else { 0 }
-  @history(version).checkpoint(min(@round, @length()) - removed)
+  @publication(version).checkpoint(min(@round, @length()) - removed)
 }
 
 fn Publisher.has_tampered(self) -> Bool {
@@ -167,7 +163,7 @@ fn Publisher.requests(self, version: Version) -> List<Message> {
   checkpoint = @current(version)
   var messages = List<Message>()
   for witness in 0..@scenario.policy.witnesses {
-    has_answered = @history(version).has_heard_from(witness, checkpoint.length)
+    has_answered = @publication(version).has_heard_from(witness, checkpoint.length)
     if @is_sent_to_witness(version, witness) and not has_answered {
       messages.push(:request(witness, checkpoint))
     }
@@ -179,7 +175,7 @@ fn Publisher.requests(self, version: Version) -> List<Message> {
 fn Publisher.announcements(self, version: Version) -> List<Message> {
   claim if @scenario.conduct is :honest { are_true(result, @scenario) }
 
-  best = @history(version).best else return []
+  best = @publication(version).best else return []
   @announce(version, best)
 }
 

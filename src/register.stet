@@ -1,44 +1,46 @@
-// A version of the register, kept so that comparing two versions doesn't read their letters.
+// A list of entries, kept so that comparing two registers doesn't read their letters.
 //
 // Nodes compare entries for every message. A text is compared with itself at once, however long it
-// is, but comparing it with a copy reads all of it. So a revised version knows how many of its
-// first entries are just copies, and their originals are compared in their place.
+// is, but comparing it with a copy reads all of it. So a revised register knows how many of its
+// first entries are just copies of its source's, and those are compared in their place.
 pub type Register {
-  pub readonly entries: Frozen<List<Text>>,
-  originals: Frozen<List<Text>>,  // Shared with the version that this was revised from.
-  unchanged: Size,
+  texts: Frozen<List<Text>>,
+  source: Frozen<List<Text>>,  // Shared with the register that this was revised from.
+  copied: Size,
 }
-  claim @unchanged <= @entries.size and @unchanged <= @originals.size
-  claim @entries.value[..@unchanged] == @originals.value[..@unchanged]
+  claim @copied <= @texts.size and @copied <= @source.size
+  claim @texts.value[..@copied] == @source.value[..@copied]
 
 pub fn Register.new(take entries: List<Text>) -> Register {
-  claim result.entries.value == old entries
+  claim result.entries() == old entries
 
-  originals = Frozen.of(entries)
-  Register { entries: originals, originals, unchanged: originals.size }
+  texts = Frozen.of(entries)
+  Register { texts, source: texts, copied: texts.size }
 }
 
-pub fn Register.revised(self, take entries: List<Text>) -> Register {
-  claim result.entries.value == old entries
+pub fn Register.entries(self) -> [Text] { @texts.value }
 
-  unchanged = matching_length(entries, @originals.value)
-  Register { entries: Frozen.of(entries), originals: @originals, unchanged }
+pub fn Register.revised(self, take entries: List<Text>) -> Register {
+  claim result.entries() == old entries
+
+  copied = matching_length(entries, @source.value)
+  Register { texts: Frozen.of(entries), source: @source, copied }
 }
 
 // The index of the first entry that differs, among the first `length`.
 pub fn Register.find_difference(self, other: Register, length: Size) -> Size? {
-  require length <= @entries.size, length <= other.entries.size
-  spec ours = @entries.value
-  spec theirs = other.entries.value
+  require length <= @entries().size, length <= other.entries().size
+  spec ours = @entries()
+  spec theirs = other.entries()
   claim match result {
     some(index) =>
       index < length and ours[..index] == theirs[..index] and ours[index] != theirs[index]
     none => ours[..length] == theirs[..length]
   }
 
-  copied = min(length, min(@unchanged, other.unchanged))
-  known = matching_length(@originals.value[..copied], other.originals.value[..copied])
-  same = known + matching_length(@entries.value[known..length], other.entries.value[known..length])
+  copied = min(length, min(@copied, other.copied))
+  known = matching_length(@source.value[..copied], other.source.value[..copied])
+  same = known + matching_length(@entries()[known..length], other.entries()[known..length])
   if same < length { same } else { none }
 }
 

@@ -1,6 +1,6 @@
 import ./helpers { spelled_entries, spelling_of }
 
-test "a difference is found in the same place, however the two versions were made" (
+test "a difference is found in the same place, however the two registers were made" (
   first_bits: List<Bool>,
   second_bits: List<Bool>,
   third_bits: List<Bool>,
@@ -11,7 +11,7 @@ test "a difference is found in the same place, however the two versions were mad
   original = Register(first)
   unrelated = Register(second)
   revised = original.revised(second)
-  versions = [
+  registers = [
     original,
     unrelated,
     revised,
@@ -20,12 +20,12 @@ test "a difference is found in the same place, however the two versions were mad
     unrelated.revised(third),
   ]
 
-  for a in versions {
-    for b in versions {
+  for a in registers {
+    for b in registers {
       var expected: Size? = none
-      for index in 0..min(a.entries.size, b.entries.size) {
+      for index in 0..min(a.entries().size, b.entries().size) {
         expect a.find_difference(b, index) == expected
-        if expected is none and a.entries[index] != b.entries[index] { expected = index }
+        if expected is none and a.entries()[index] != b.entries()[index] { expected = index }
         expect a.find_difference(b, index + 1) == expected
       }
     }

@@ -1,38 +1,46 @@
-// One version of the register, with the endorsements that the publisher has collected for it.
+// A register that the publisher signs checkpoints of, with the endorsements collected for those.
 import ./checkpoint { Checkpoint }
 import ./reader { Certificate }
 import ./register { Register }
 import ./signatures { Endorsement }
 
-pub type History {
-  pub readonly register: Frozen<Register>,
+pub type Publication {
+  register: Frozen<Register>,
   collected: Map<Size, Map<Int, Endorsement>> = Map(),  // By length, and then by witness.
   pub readonly best: Certificate? = none,               // The longest with enough endorsements.
 }
-  claim if @best is some(best) {
-    best.checkpoint.entries().is_prefix_of(@register.entries.value)
-  }
+  claim if @best is some(best) { best.checkpoint.entries().is_prefix_of(@entries()) }
 
-pub fn History.new(take register: Register) -> History { History { register: Frozen.of(register) } }
-
-pub fn History.checkpoint(self, length: Size) -> Checkpoint { Checkpoint.sign(@register, length) }
-
-pub fn History.has(self, checkpoint: Checkpoint) -> Bool {
-  checkpoint.length <= @register.entries.size
-    and @checkpoint(checkpoint.length).is_same_as(checkpoint)
+pub fn Publication.new(take register: Register) -> Publication {
+  Publication { register: Frozen.of(register) }
 }
 
-pub fn History.endorsements(self, length: Size) -> List<Endorsement> {
+pub fn Publication.entries(self) -> [Text] { @register.entries() }
+
+pub fn Publication.checkpoint(self, length: Size) -> Checkpoint {
+  Checkpoint.sign(@register, length)
+}
+
+pub fn Publication.has(self, checkpoint: Checkpoint) -> Bool {
+  checkpoint.length <= @entries().size and @checkpoint(checkpoint.length).is_same_as(checkpoint)
+}
+
+pub fn Publication.endorsements(self, length: Size) -> List<Endorsement> {
   if @collected.get(length) is some(by_witness) { by_witness.values() } else { [] }
 }
 
-pub fn History.has_heard_from(self, witness: Int, length: Size) -> Bool {
+pub fn Publication.has_heard_from(self, witness: Int, length: Size) -> Bool {
   @collected.get(length) is some(by_witness) and by_witness.has(witness)
 }
 
 // Returns true if this gives it a new best certificate.
-pub fn History.collect(edit self, length: Size, endorsement: Endorsement, threshold: Size) -> Bool {
-  claim @register == old @register
+pub fn Publication.collect(
+  edit self,
+  length: Size,
+  endorsement: Endorsement,
+  threshold: Size,
+) -> Bool {
+  claim @entries() == (old self).entries()
   claim @has_heard_from(endorsement.witness, length)
 
   // The best is replaced exactly when a longer checkpoint has enough, so a late reply can't undo
