@@ -40,7 +40,7 @@ pub fn Publication.collect(
   endorsement: Endorsement,
   threshold: Size,
 ) -> Bool {
-  claim @entries() == (old self).entries()
+  claim @register == old @register
   claim @has_heard_from(endorsement.witness, length)
 
   // The best is replaced exactly when a longer checkpoint has enough, so a late reply can't undo

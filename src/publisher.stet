@@ -1,8 +1,12 @@
 // The publisher adds one entry in each round, asks the witnesses to endorse the new checkpoint, and
 // passes their endorsements on to the readers. A dishonest one keeps an altered register as well.
-// No guarantee to a reader depends on this module.
+//
+// That readers agree, and that a conflict leaves a proof, holds whatever this module sends. The
+// guarantees about receipts rely on its giving a true one for each submission, and those about an
+// honest publisher rely on its sending only the true register.
 import ./checkpoint { Checkpoint }
 import ./message { Message }
+import ./nodes { Node }
 import ./publication { Publication }
 import ./reader { Certificate }
 import ./receipts { Receipts }
@@ -10,26 +14,22 @@ import ./register { Register }
 import ./scenario { Scenario }
 import ./signatures { Endorsement }
 import ./submissions { Submissions }
-
-// An entry is on show for this many rounds before it's rewritten or removed.
-const rounds_before_tampering = 2
-
-type Version = original | altered
+import ./tampering { Version, has_tampered_by, is_meant_for, make_versions }
 
 pub type Publisher {
   pub readonly scenario: Scenario,
   pub readonly receipts: Receipts?,
-  original: Publication,
+  initial: Publication,
   altered: Publication,
   round: Size = 0,
   last_heard: Map<Int, Endorsement> = Map(),  // By witness.
 }
   claim if @scenario.conduct is not :omit {
-    @original.entries().size == @scenario.true_length()
-      and every index, entry in @original.entries() { entry == @scenario.true_entry(index) }
+    @initial.entries().size == @scenario.true_length()
+      and every index, entry in @initial.entries() { entry == @scenario.true_entry(index) }
   }
 
-  claim if @scenario.conduct is :honest { @altered.entries() == @original.entries() }
+  claim if @scenario.conduct is :honest { @altered.entries() == @initial.entries() }
   claim (@receipts is not none) == @scenario.has_receipts
   claim if @receipts is some(receipts) { are_for(receipts, @scenario.submissions) }
 
@@ -46,28 +46,16 @@ pub spec fn are_true(messages: [Message], scenario: Scenario) -> Bool {
 pub fn Publisher.new(scenario: Scenario) -> Publisher {
   claim result.scenario == scenario
 
-  submissions = scenario.submissions
   entries = List.filled_by(scenario.true_length(), index => scenario.true_entry(index))
   truth = Register(entries)
   receipts: Receipts? = if scenario.has_receipts {
-    Receipts(Publication(truth).checkpoint(submissions.count()))
+    Receipts(Publication(truth).checkpoint(scenario.submissions.count()))
   } else {
     none
   }
 
-  var altered = copy truth.entries()
-  index = scenario.target - 1
-  match scenario.conduct {
-    :honest => {}
-    :rewrite | :split => altered[index] = submissions.falsified(index)
-    :remove | :omit => { _ = altered.remove(index) }
-  }
-
-  revised = Publication(truth.revised(altered))
-
-  // To omit is to publish the shorter register from the start, so it's the only version.
-  original = if scenario.conduct is :omit { revised } else { Publication(truth) }
-  Publisher { scenario, receipts, original, altered: revised }
+  (initial, altered) = make_versions(scenario, truth)
+  Publisher { scenario, receipts, initial: Publication(initial), altered: Publication(altered) }
 }
 
 // Each round also repeats whatever may have been lost.
@@ -76,9 +64,9 @@ pub fn Publisher.start_round(edit self) -> List<Message> {
   claim if @scenario.conduct is :honest { are_true(result, @scenario) }
 
   @round += 1
-  @requests(:original)
+  @requests(:initial)
     + @requests(:altered)
-    + @announcements(:original)
+    + @announcements(:initial)
     + @announcements(:altered)
     + @bluffs()
 }
@@ -92,9 +80,9 @@ pub fn Publisher.receive(
   claim if @scenario.conduct is :honest { are_true(result, @scenario) }
 
   @last_heard[endorsement.witness] = endorsement
-  version: Version = if @is_altered(checkpoint) { :altered } else { :original }
+  version: Version = if @is_altered(checkpoint) { :altered } else { :initial }
   threshold = @scenario.policy.threshold
-  edit publication = if version is :original { @original } else { @altered }
+  edit publication = if version is :initial { @initial } else { @altered }
   if publication.collect(checkpoint.length, endorsement, threshold) {
     @announcements(version)
   } else {
@@ -102,59 +90,34 @@ pub fn Publisher.receive(
   }
 }
 
-// How many entries it will have published in the end.
-pub fn Publisher.length(self) -> Size { @original.entries().size }
+// How many entries the initial version has. It adds one of those in each round.
+pub fn Publisher.length(self) -> Size { @initial.entries().size }
 
 // This is for a checkpoint that it has sent. Until it tampers, there's no need to compare entries.
 pub fn Publisher.is_altered(self, checkpoint: Checkpoint) -> Bool {
-  @has_tampered() and not @original.has(checkpoint)
+  @has_tampered() and not @initial.has(checkpoint)
 }
 
 fn Publisher.publication(self, version: Version) -> read Publication {
   match version {
-    :original => @original
+    :initial => @initial
     :altered => @altered
   }
 }
 
+// The checkpoint to offer in this round. Both versions have the same entries still to come.
 fn Publisher.current(self, version: Version) -> Checkpoint {
   claim if @scenario.conduct is :honest { @scenario.is_true(result) }
 
-  removed = if version is :altered and @scenario.conduct is :remove { 1 } else { 0 }
-  @publication(version).checkpoint(min(@round, @length()) - removed)
+  publication = @publication(version)
+  still_to_come = @length() - min(@round, @length())
+  publication.checkpoint(publication.entries().size - still_to_come)
 }
 
-fn Publisher.has_tampered(self) -> Bool {
-  match @scenario.conduct {
-    :honest | :omit => false
-    :rewrite | :remove => @round >= @scenario.target + rounds_before_tampering
-    :split => @round >= @scenario.target
-  }
-}
+fn Publisher.has_tampered(self) -> Bool { has_tampered_by(@round, @scenario) }
 
-// A split's altered version is only for every second reader, the dishonest witnesses, and the
-// honest ones that the threshold can spare.
-pub fn split_has_audience(scenario: Scenario) -> Bool {
-  policy = scenario.policy
-  scenario.readers > 1 or scenario.corrupt > 0 or policy.threshold < policy.witnesses
-}
-
-// In a split, every second reader is deceived.
-fn Publisher.version_for_reader(self, reader: Size) -> Version {
-  is_spared = @scenario.conduct is :split and reader % 2 == 0
-  if @has_tampered() and not is_spared { :altered } else { :original }
-}
-
-// A split is the strongest attack. Dishonest witnesses get both versions, the original goes to just
-// enough honest ones to meet the threshold, and all of the rest are deceived.
-fn Publisher.is_sent_to_witness(self, version: Version, witness: Size) -> Bool {
-  if not @has_tampered() { return version is :original }
-  if @scenario.conduct is not :split { return version is :altered }
-
-  policy = @scenario.policy
-  if witness >= policy.witnesses - @scenario.corrupt { return true }
-  is_deceived = witness < policy.witnesses - policy.threshold
-  is_deceived == (version is :altered)
+fn Publisher.is_sent_to(self, version: Version, node: Node) -> Bool {
+  if @has_tampered() { is_meant_for(version, node, @scenario) } else { version is :initial }
 }
 
 fn Publisher.requests(self, version: Version) -> List<Message> {
@@ -164,7 +127,7 @@ fn Publisher.requests(self, version: Version) -> List<Message> {
   var messages = List<Message>()
   for witness in 0..@scenario.policy.witnesses {
     has_answered = @publication(version).has_heard_from(witness, checkpoint.length)
-    if @is_sent_to_witness(version, witness) and not has_answered {
+    if @is_sent_to(version, :witness(witness)) and not has_answered {
       messages.push(:request(witness, checkpoint))
     }
   }
@@ -199,7 +162,7 @@ fn Publisher.announce(self, version: Version, certificate: Certificate) -> List<
   is_shared = certificate.checkpoint.length < @scenario.target
   var messages = List<Message>()
   for reader in 0..@scenario.readers {
-    if is_shared or @version_for_reader(reader) == version {
+    if is_shared or @is_sent_to(version, :reader(reader)) {
       messages.push(:announcement(reader, certificate))
     }
   }

@@ -3,11 +3,11 @@ import ./audit { Disagreement, Split }
 import ./checkpoint { Conflict, Objection }
 import ./entry { ExcerptLength, excerpt, excerpt_pair }
 import ./nodes { Node }
-import ./publisher { split_has_audience }
 import ./reader { Reader }
 import ./receipts { Breach, Status }
 import ./scenario { Scenario }
 import ./simulation { Outcome }
+import ./tampering { has_audience }
 import ./trace { Event }
 
 pub fn describe_scenario(scenario: Scenario) -> Text {
@@ -31,8 +31,7 @@ fn describe_conduct(scenario: Scenario) -> Text {
     :honest => "honest"
     :rewrite => "publishes entry {scenario.target}, and then rewrites it"
     :remove => "publishes entry {scenario.target}, and then removes it"
-    :split if not split_has_audience(scenario) =>
-      "honest, since a split would have nobody to deceive"
+    :split if not has_audience(scenario) => "honest, since a split would have nobody to deceive"
     :split => "shows different nodes two versions of entry {scenario.target}"
     :omit => "gives a receipt for S{scenario.target}, and never publishes it"
   }
