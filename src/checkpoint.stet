@@ -33,6 +33,11 @@ pub spec fn extends(later: Checkpoint, earlier: Checkpoint) -> Bool {
   earlier.entries().is_prefix_of(later.entries())
 }
 
+// `later` extends `earlier`, and is longer.
+pub spec fn adds_to(later: Checkpoint, earlier: Checkpoint) -> Bool {
+  extends(later, earlier) and later.length > earlier.length
+}
+
 // The two are equal, or one extends the other.
 pub spec fn agree(a: Checkpoint, b: Checkpoint) -> Bool { extends(a, b) or extends(b, a) }
 

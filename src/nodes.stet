@@ -2,7 +2,7 @@
 // and `show`, so what's claimed here holds whatever those two send, in any order.
 part proofs/agreement, proofs/progress
 
-import ./checkpoint { Checkpoint, Conflict, Objection, agree, extends }
+import ./checkpoint { Checkpoint, Conflict, Objection, adds_to, agree, extends }
 import ./policy { Policy }
 import ./reader { Acceptance, Certificate, Reader, Verdict, is_endorsed }
 import ./signatures { Endorsement, Record, Signatures }
@@ -158,10 +158,6 @@ pub fn Nodes.show(edit self, index: Size, certificate: Certificate) -> Reaction 
 
   // What adds to the reader's accepted checkpoint and is well endorsed is accepted, and nothing
   // else is, whatever the reader remembers.
-  claim (result.verdict is :accepted)
-    == (extends(shown, held)
-      and shown.length > held.length
-      and certificate.endorser_count(@policy, @signatures) >= @policy.threshold)
   claim result.verdict.is_due(held, certificate, @policy, @signatures)
 
   // No other node changes.
@@ -178,13 +174,7 @@ pub fn Nodes.show(edit self, index: Size, certificate: Certificate) -> Reaction 
   }
 
   // Whatever the verdict, the reader remembers what's new, and cries foul at what conflicts.
-  claim @readers[index].remembered
-    == if extends(shown, remembered) and shown.length > remembered.length {
-      shown
-    } else {
-      remembered
-    }
-
+  claim @readers[index].remembered == if adds_to(shown, remembered) { shown } else { remembered }
   claim if result.conflict is some(conflict) {
     conflict.first == remembered and conflict.second == shown
   } else {

@@ -1,6 +1,6 @@
 // The rules that a reader follows.
 import ./checkpoint {
-  Checkpoint, Conflict, Objection, agree, extends, find_conflict, find_objection,
+  Checkpoint, Conflict, Objection, adds_to, agree, extends, find_conflict, find_objection,
 }
 import ./policy { Policy }
 import ./signatures { Endorsement, Signatures }
@@ -55,7 +55,8 @@ pub spec fn Reader.has_accepted(self, entry: Str) -> Bool {
 
 pub type Verdict = accepted | already_held | too_few(endorsers: Size) | refused(Objection)
 
-// The verdict is the one that a reader who holds `held` owes to this certificate.
+// The verdict is the one that a reader who holds `held` owes to this certificate. The cases don't
+// overlap, so it's `accepted` exactly when the checkpoint adds to `held` and is well endorsed.
 pub spec fn Verdict.is_due(
   self,
   held: Checkpoint,
@@ -64,13 +65,13 @@ pub spec fn Verdict.is_due(
   signatures: Signatures,
 ) -> Bool {
   offered = certificate.checkpoint
-  is_news = extends(offered, held) and offered.length > held.length
   endorsers = certificate.endorser_count(policy, signatures)
   match self {
-    :accepted => is_news and endorsers >= policy.threshold
-    :too_few(count) => is_news and endorsers < policy.threshold and count == endorsers
+    :accepted => adds_to(offered, held) and endorsers >= policy.threshold
+    :too_few(count) =>
+      adds_to(offered, held) and endorsers < policy.threshold and count == endorsers
     :already_held => offered.entries() == held.entries()
-    :refused(:older) => extends(held, offered) and offered.length < held.length
+    :refused(:older) => adds_to(held, offered)
     :refused(:conflicting(conflict)) => conflict.first == held and conflict.second == offered
   }
 }
@@ -117,13 +118,8 @@ pub fn Reader.consider(
   policy: Policy,
   signatures: Signatures,
 ) -> Verdict {
-  spec before = (old self).latest()
-  spec is_news =
-    extends(certificate.checkpoint, before) and certificate.checkpoint.length > before.length
   spec endorsed_by = verified_endorsers(certificate, policy, signatures)
-  claim (result is :accepted)
-    == (is_news and endorsed_by.count(has_endorsed => has_endorsed) >= policy.threshold)
-  claim result.is_due(before, certificate, policy, signatures)
+  claim result.is_due((old self).latest(), certificate, policy, signatures)
   claim if result is :accepted {
     @accepted == old @accepted + [Acceptance { checkpoint: certificate.checkpoint, endorsed_by }]
       and is_endorsed(@accepted[@accepted.size - 1], policy, signatures)
@@ -150,8 +146,7 @@ pub fn Reader.consider(
 // it. The publisher signed them all, so a conflict is proof against it even with no endorsements.
 pub fn Reader.remember(edit self, shown: Checkpoint) -> Conflict? {
   spec before = old @remembered
-  claim @remembered
-    == if extends(shown, before) and shown.length > before.length { shown } else { before }
+  claim @remembered == if adds_to(shown, before) { shown } else { before }
   claim (result is none) == agree(before, shown)
   claim if result is some(conflict) { conflict.first == before and conflict.second == shown }
 

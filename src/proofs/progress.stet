@@ -20,8 +20,7 @@ pub fn enough_messages_are_enough(
   proved require is_reached.size == nodes.witnesses.size and reader < nodes.readers.size
   proved require is_reached.count(is_in => is_in) >= nodes.policy.threshold
   proved require nodes.can_endorse(checkpoint)
-  proved require extends(checkpoint, nodes.readers[reader].latest())
-  proved require checkpoint.length > nodes.readers[reader].latest().length
+  proved require adds_to(checkpoint, nodes.readers[reader].latest())
   claim result
 
   var certificate = Certificate { checkpoint, endorsements: [] }
