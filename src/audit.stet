@@ -1,6 +1,6 @@
 // Nodes compare what they hold, which shows up a publisher that told each a consistent story.
 import ./checkpoint { Checkpoint, Conflict, agree, extends, find_conflict }
-import ./nodes { Node, Nodes, double_signers_are_dishonest }
+import ./nodes { Node, Nodes, many_endorse_both, readers_agree }
 import ./reader { Reader }
 
 // A holder is a node, or just a reader's index where only readers are compared.
@@ -101,8 +101,9 @@ pub fn compare_nodes(nodes: Nodes) -> Disagreement<Node>? {
   find_disagreement(evidence)
 }
 
-// Two readers accepted conflicting histories. `signed_both` has an item for each witness.
-pub data Split { readers: Disagreement<Size>, signed_both: List<Bool> }
+// Two readers accepted conflicting histories. `blamed` says for each witness whether it endorsed a
+// part of each history, where those two parts conflict. They needn't be the two in `readers`.
+pub data Split { readers: Disagreement<Size>, blamed: List<Bool> }
 
 // The witness is listed as endorsing two checkpoints that conflict, one accepted by each reader.
 spec fn is_listed_for_both(witness: Int, first: Reader, second: Reader) -> Bool {
@@ -128,10 +129,10 @@ pub fn find_split(nodes: Nodes) -> Split? {
 
   // No honest witness is blamed, and more are named than the policy tolerates.
   claim if result is some(split) {
-    split.signed_both.size == nodes.witnesses.size
-      and split.signed_both.count(is_blamed => is_blamed) > nodes.policy.tolerated
+    split.blamed.size == nodes.witnesses.size
+      and split.blamed.count(is_blamed => is_blamed) > nodes.policy.tolerated
       and every index, member in nodes.witnesses {
-        if split.signed_both[index] { member is :dishonest }
+        if split.blamed[index] { member is :dishonest }
       }
   }
 
@@ -143,16 +144,16 @@ pub fn find_split(nodes: Nodes) -> Split? {
   }
 
   // Exactly those are blamed whom the two readers list as endorsing both histories.
-  claim if result is some(Split { readers, signed_both }) {
-    every witness, is_blamed in signed_both {
+  claim if result is some(Split { readers, blamed }) {
+    every witness, is_blamed in blamed {
       is_blamed
         == is_listed_for_both(witness, nodes.readers[readers.first], nodes.readers[readers.second])
     }
   }
 
   // Those who are blamed really signed a part of each history, and those two parts conflict.
-  claim if result is some(Split { readers, signed_both }) {
-    every witness, is_blamed in signed_both {
+  claim if result is some(Split { readers, blamed }) {
+    every witness, is_blamed in blamed {
       if is_blamed {
         any a in nodes.readers[readers.first].accepted {
           any b in nodes.readers[readers.second].accepted {
@@ -175,7 +176,7 @@ pub fn find_split(nodes: Nodes) -> Split? {
   index = found.conflict.index
 
   // A checkpoint of one reader's conflicts with one of the other's if both reach that entry.
-  signed_both = List.filled_by(nodes.witnesses.size, witness => {
+  blamed = List.filled_by(nodes.witnesses.size, witness => {
     has_endorsed_entry(witness, first, index) and has_endorsed_entry(witness, second, index)
   })
 
@@ -185,8 +186,14 @@ pub fn find_split(nodes: Nodes) -> Split? {
     }
   }
 
-  proof double_signers_are_dishonest(nodes, first, second, signed_both)
-  Split { readers: found, signed_both }
+  prove nodes.dishonest_count() > nodes.policy.tolerated by {
+    if nodes.dishonest_count() <= nodes.policy.tolerated { readers_agree(nodes, first, second) }
+  }
+
+  spec ours = first.accepted[first.accepted.size - 1]
+  spec theirs = second.accepted[second.accepted.size - 1]
+  proof many_endorse_both(nodes, ours, theirs, blamed)
+  Split { readers: found, blamed }
 }
 
 // The witness endorsed some checkpoint that the reader accepted, and that has the entry at `index`.

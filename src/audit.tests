@@ -33,7 +33,7 @@ test "the comparison takes in each reader and then each honest witness" {
   expect compare_nodes(nodes) is some(Disagreement { first: :reader(1), second: :witness(1), .. })
 }
 
-test "a split names the readers, the entry and the witnesses that signed both" {
+test "a split names the readers, the entry and the witnesses to blame" {
   var nodes = Nodes(Policy(4, 1, 3), corrupt: 2, readers: 3)
   expect publish(edit nodes, "abc", [0, 2, 3], reader: 0) is :accepted
   expect find_split(nodes) is none
@@ -42,7 +42,7 @@ test "a split names the readers, the entry and the witnesses that signed both" {
   split = find_split(nodes) else panic("the split was missed")
   expect split.readers.first == 0 and split.readers.second == 2
   expect split.readers.conflict.index == 1
-  expect split.signed_both == [false, false, true, true]
+  expect split.blamed == [false, false, true, true]
 }
 
 test "a split blames those who endorsed any part of each history that has the disputed entry" {
@@ -52,5 +52,5 @@ test "a split blames those who endorsed any part of each history that has the di
   expect publish(edit nodes, "abc", [1, 2, 3], reader: 0) is :accepted
   expect publish(edit nodes, "ax", [2, 3, 4], reader: 1) is :accepted
   expect publish(edit nodes, "axcd", [0, 2, 4], reader: 1) is :accepted
-  expect find_split(nodes)?.signed_both == [true, false, true, true, false]
+  expect find_split(nodes)?.blamed == [true, false, true, true, false]
 }

@@ -106,12 +106,11 @@ fn describe_proofs(outcome: Outcome, excerpt_length: ExcerptLength?) -> Text {
 }
 
 fn describe_result(split: Split?, excerpt_length: ExcerptLength?) -> Text {
-  Split { readers, signed_both } =
-    split else return "All accepted checkpoints are on one history.\n"
+  Split { readers, blamed } = split else return "All accepted checkpoints are on one history.\n"
   "READERS {readers.first + 1} AND {readers.second + 1} ACCEPTED CONFLICTING HISTORIES\n"
     + describe_conflict(readers.conflict, excerpt_length)
     + "  More witnesses are dishonest than was stated."
-    + " At least these endorsed both histories: {members(signed_both)}\n"
+    + " At least these endorsed both histories: {members(blamed)}\n"
 }
 
 fn describe_conflict(conflict: Conflict, excerpt_length: ExcerptLength?) -> Text {

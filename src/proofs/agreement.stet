@@ -54,39 +54,17 @@ proof fn count_of_both(a: [Bool], b: [Bool], both: [Bool]) {
   }
 }
 
-// If two readers' histories conflict, nobody honest endorsed both, and too many witnesses did.
-// `both` has at least those who endorsed the last checkpoint of each.
-pub proof fn double_signers_are_dishonest(
-  nodes: Nodes,
-  first: Reader,
-  second: Reader,
-  both: [Bool],
-) {
-  require nodes.readers.has(first), nodes.readers.has(second)
-  require not agree(first.latest(), second.latest())
-
-  spec ours = first.accepted[first.accepted.size - 1]
-  spec theirs = second.accepted[second.accepted.size - 1]
-
-  require both.size == nodes.witnesses.size
-  require every index, is_in_both in both {
-    if ours.endorsed_by[index] and theirs.endorsed_by[index] { is_in_both }
+// Any two well endorsed checkpoints share more endorsers than the policy tolerates. `group` has at
+// least those.
+pub proof fn many_endorse_both(nodes: Nodes, a: Acceptance, b: Acceptance, group: [Bool]) {
+  require is_endorsed(a, nodes.policy, nodes.signatures)
+  require is_endorsed(b, nodes.policy, nodes.signatures)
+  require group.size == nodes.witnesses.size
+  require every index, is_in in group {
+    if a.endorsed_by[index] and b.endorsed_by[index] { is_in }
   }
 
-  claim every a in first.accepted {
-    every b in second.accepted {
-      if not agree(a.checkpoint, b.checkpoint) {
-        every index, member in nodes.witnesses {
-          if a.endorsed_by[index] and b.endorsed_by[index] { member is :dishonest }
-        }
-      }
-    }
-  }
+  claim group.count(is_in => is_in) > nodes.policy.tolerated
 
-  claim both.count(is_in => is_in) > nodes.policy.tolerated
-  claim nodes.dishonest_count() > nodes.policy.tolerated
-
-  // So too many are dishonest.
-  groups_overlap(nodes.witnesses, ours.endorsed_by, theirs.endorsed_by)
-  count_of_both(ours.endorsed_by, theirs.endorsed_by, both)
+  count_of_both(a.endorsed_by, b.endorsed_by, group)
 }
