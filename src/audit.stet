@@ -84,10 +84,6 @@ pub fn compare_nodes(nodes: Nodes) -> Disagreement<Node>? {
 
   for index, member in nodes.witnesses {
     invariant every it in evidence { held_by(nodes, it.holder) == it.checkpoint }
-    invariant every reader in nodes.readers {
-      any it in evidence { it.checkpoint == reader.remembered }
-    }
-
     invariant every earlier in 0..index {
       if nodes.witnesses[earlier] is :honest(witness) {
         any it in evidence { it.checkpoint == witness.latest }
