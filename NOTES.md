@@ -33,8 +33,8 @@
 - The refusal of an option that's given twice names it. Repeating `--receipts` or `--trace` is
   harmless.
 - Every option's number has to fit in 64 bits, with a sign. No number of witnesses, readers or
-  entries is refused for the memory that it needs. A run that's refused more memory says so, and
-  exits with 102. The system may kill it first.
+  entries is refused for the memory that it needs. A run that's refused more memory says so, unless
+  the system kills it first.
 - A run of 10,000 entries takes only seconds, even with letters of 2,500 characters. On those, no
   publisher takes more than three times as long as the honest one, whatever the target, with or
   without receipts.
